@@ -1,0 +1,19 @@
+# Notes
+
+## Open questions
+- **What is the configurator's API?** SPEC.md gives none, so the command assumes the one in
+  README.md, with no sign-in. Check it against the real configurator before the first use.
+- **What counts as an acknowledgment?** The command takes the strict reading: a 200 or a 201 that
+  gives the table an id and repeats the SHA-256 of the file that was sent.
+- **Is the ratio an input?** SPEC.md speaks of a table for every ratio, but lists only phases, taps
+  and window. A scaler that shrinks needs a lower cutoff, so there's an optional `--ratio`.
+
+## Rules that must always hold
+1. A flat color stays flat: each phase's taps sum to exactly 16384.
+2. Rounding doesn't bend my filter: each tap is its exact scaled value rounded down, plus at most
+   one, so it's within one unit of that value.
+3. Every tap fits my hardware's signed 16-bit registers. None is ever clamped or wrapped.
+4. The configurator is never asked to make a table active before it has acknowledged that table's
+   upload.
+5. I'm told that my table is active only if the configurator said so, and that it wasn't made
+   active only if that's certain.

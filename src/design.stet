@@ -5,10 +5,25 @@ import ./window { Window, sinc }
 // A weight has this many fraction bits, which is about all that a float's sine gets right.
 const weight_bits = 48
 
-pub type Count = Size where it >= 1
+pub type Count = Int where it >= 1
 
 // The scaler turns `input` pixels into `output` pixels.
 pub data Ratio { input: Count = 1, output: Count = 1 }
+
+pub Ratio is Shown {
+  fn text(self) -> Text { "{@input}:{@output}" }
+}
+
+pub Ratio is FromText {
+  misfit = "must be two sizes of at least 1, as in 1920:1280"
+
+  fn read(text: Str) -> Ratio? {
+    (input, output) = text.cut(':')
+    Ratio { input: try parse_count(input), output: try parse_count(try output) }
+  }
+}
+
+fn parse_count(text: Str) -> Count? { Count.of(try text.parse_digits(10)) }
 
 pub data Design { phases: Count, taps: Count, window: Window, ratio: Ratio = Ratio {} }
 
@@ -24,8 +39,8 @@ pub fn Design.origin(self) -> F64 { F64(@taps) / 2.0 - 1.0 }
 // How far a tap is from the point that a phase samples, in input pixels. It's counted in integers
 // first, so that phases which mirror each other get exactly the same weights.
 fn Design.distance(self, phase: Size, tap: Size) -> F64 {
-  steps = (2 * i128(tap) + 2 - @taps) * @phases - 2 * phase
-  F64(steps.abs()) / F64(2 * @phases)
+  steps = (2 * i128(tap) + 2 - @taps) * @phases - 2 * i128(phase)
+  F64(steps.abs()) / (2.0 * F64(@phases))
 }
 
 fn Design.weight(self, phase: Size, tap: Size) -> Weight {

@@ -92,3 +92,9 @@ test "opposite phases have mirrored weights" (phases: Few, taps: Few, window: Wi
     expect design.weights(phase) == design.weights(phases - phase).reversed()
   }
 }
+
+test "a ratio reads back" (ratio: Ratio) { expect Ratio.read("{ratio}") == ratio }
+
+test "a ratio is two sizes of at least 1" {
+  expect Ratio.read(each("", "2", "2:", ":1", "0:1", "1:0", "-2:1", "1.5:1", "3:2:1")) is none
+}

@@ -8,3 +8,11 @@ test "the file holds every phase's taps, in order" (phases: Few, taps: Few, wind
   read_back = TapTable(design).csv.lines().map(line => line.split(',').map(cell => cell.to_int()))
   expect read_back == design.coefficients().map(phase => phase.taps.map(tap => some(Int(tap))))
 }
+
+test "the description says how the table was made" {
+  design = Design { phases: 1, taps: 4, window: :hann, ratio: Ratio { input: 1920, output: 960 } }
+  expect json.encode(TapTable(design).description)
+    == `{"phases":1,"taps":4,"window":"hann","ratio":"1920:960","cutoff":0.5,"origin":1,`
+      + `"fraction_bits":14,"rounding":"largest remainder",`
+      + `"sha256":"0d77646730635fc8b9b1a9ee219cd9513ef0722c198fd3c72178298cabee5af1"}`
+}

@@ -1,10 +1,11 @@
 // Uploads a table, and makes it active once the configurator has acknowledged it.
+import json { Json }
 import ./tap_table { TapTable }
 
 pub type TableId = Text where not it.is_empty(), "can't be empty"
 
 // The configurator's word that it has stored the file with this checksum under this id.
-pub data Receipt { id: TableId, sha256: Text }
+pub data Receipt is Json { id: TableId, sha256: Text }
 
 // The provider sets the time limits. Each Text is a reason to show the user.
 pub port Configurator {

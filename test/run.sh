@@ -3,7 +3,7 @@
 set -eu
 
 check_table() {
-  "$PROGRAM" --phases "$1" --taps "$2" --window "$3" --ratio "$4" > table.csv
+  "$PROGRAM" --dry-run --phases "$1" --taps "$2" --window "$3" --ratio "$4" > table.csv
   awk -F, -v phases="$1" -v taps="$2" '
     {
       sum = 0

@@ -3,8 +3,10 @@ import codec
 import json
 import multipart
 import sha256
+import tasks
 import server/scenarios {
-  CommandResult, FakeResponse, PeerRequest, Peers, checkpoint, peer_address, run_command,
+  Behavior, CommandResult, FakeResponse, PeerRequest, PeerResponse, Peers, checkpoint, peer_address,
+  run_command, set_peer, set_peer_behavior, wait,
 }
 
 with scenarios
@@ -23,9 +25,8 @@ FakeService is Peers {
       ["POST", "tables"] => {
         upload = read_upload(request) catch e { panic("the form is malformed: {e}") }
         id = "t{@tables.size + 1}"
-        receipt = json.object().put("id", id).put("sha256", codec.hex(sha256.sha256(upload.csv)))
         @tables[id] = upload
-        FakeResponse { status: 201, body: receipt.finish() }
+        FakeResponse { status: 201, body: receipt_for(upload.csv, id) }
       }
       ["PUT", "active-table"] => {
         id = request.text_at("id")
@@ -96,5 +97,106 @@ test "only a dry run can do without the configurator's address" {
     expect run_command(lanczos2)
       == CommandResult { exit_code: 2, stderr: "polytap: CONFIGURATOR_URL isn't set\n" }
     expect run_command("{lanczos2} --dry-run").exit_code == 0
+  })
+}
+
+// ## When the configurator misbehaves
+
+fn expect_unacknowledged(upload: Behavior) {
+  with_tool(() => {
+    set_peer_behavior("configurator", Behavior { ..upload, path: "/tables" })
+    since = checkpoint()
+    run = run_command(lanczos2)
+    expect run.exit_code == 1
+      and run.stdout == ""
+      and run.stderr.contains("nothing was made active")
+    expect since.outgoing_calls("POST").size == 1 and since.outgoing_calls("PUT").is_empty()
+  })
+}
+
+fn receipt_for(csv: Str, id: Str = "t1") -> Text {
+  json.object().put("id", id).put("sha256", codec.hex(sha256.sha256(csv))).finish()
+}
+
+test "an upload that's lost or late isn't made active" {
+  response: PeerResponse = each(:stall, :drop, :slow(31s), :late(1s))
+  expect_unacknowledged(Behavior { response })
+}
+
+test "a receipt with any status but 200 or 201 isn't an acknowledgment" {
+  status = each(202, 204, 303, 307, 400, 409, 500, 503)
+  expect_unacknowledged(Behavior { response: :status(status), body: receipt_for(lanczos2_csv) })
+}
+
+test "an answer that isn't this table's receipt isn't an acknowledgment" {
+  body: Text = each(
+    "",
+    "<html>",
+    `{"id":"t1"}`,
+    receipt_for(lanczos2_csv, id: ""),
+    receipt_for("0,16384,0,0\n"),
+  )
+  expect_unacknowledged(Behavior { response: :status(201), body })
+}
+
+test "a configurator that's down is reported" {
+  with_tool(() => {
+    set_peer("configurator", :down)
+    expect run_command(lanczos2).exit_code == 1
+  })
+}
+
+test "--timeout gives a slow configurator longer" {
+  with_tool(() => {
+    set_peer("configurator", :slow(31s))
+    expect run_command("{lanczos2} --timeout 1m").exit_code == 0 and Peers.activated == ["t1"]
+  })
+}
+
+test "a refused activation names the table that was left inactive" {
+  with_tool(() => {
+    refusal = Behavior { path: "/active-table", response: :status(each(403, 404, 409)) }
+    set_peer_behavior("configurator", refusal)
+    run = run_command(lanczos2)
+    expect run.exit_code == 3 and run.stdout == ""
+    expect run.stderr.contains("table t1 was uploaded, but not made active")
+  })
+}
+
+test "an activation that isn't confirmed is reported as in doubt" {
+  response: PeerResponse = each(:stall, :drop, :late(1s), :status(202), :status(303), :status(500))
+  with_tool(() => {
+    set_peer_behavior("configurator", Behavior { path: "/active-table", response })
+    run = run_command(lanczos2)
+    expect run.exit_code == 4 and run.stdout == ""
+    expect run.stderr.contains("table t1 may or may not be active")
+  })
+}
+
+test "whatever fails, the exit code is true to what the configurator did" {
+  with_tool(() => {
+    run = simulate(() => run_command(lanczos2))
+    wait(1m)  // A call may take effect late.
+    match run.exit_code {
+      0 => { expect Peers.activated == ["t1"] }
+      1 | 3 => { expect Peers.activated.is_empty() }
+      else => { expect run.exit_code is 4 | 137 }  // 137 means that it was killed.
+    }
+
+    expect run_command(lanczos2).exit_code == 0
+    expect Peers.tables[Peers.activated.last() else panic("none is active")].csv == lanczos2_csv
+  })
+}
+
+test "two runs at once each make their own table active" {
+  with_tool(() => {
+    runs = simulate(only: [], () => tasks.map_index(2, at => {
+      run_command("--phases {at + 1} --taps 4 --window hann")
+    }))
+
+    expect Peers.activated.sorted() == ["t1", "t2"]
+    for id, upload in Peers.tables {
+      expect runs[upload.csv.lines().size - 1].stdout == "Table {id} is active.\n"
+    }
   })
 }

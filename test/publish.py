@@ -1,0 +1,89 @@
+#!/usr/bin/env python3
+"""Publishes tables with the built program, $PROGRAM, to a real HTTP server.
+
+Python reads the form and works out the taps, so neither check shares the program's libraries.
+"""
+import email
+import hashlib
+import http.server
+import json
+import math
+import os
+import subprocess
+import threading
+
+requests = []
+
+
+class Configurator(http.server.BaseHTTPRequestHandler):
+    def body(self):
+        return self.rfile.read(int(self.headers["content-length"]))
+
+    def respond(self, status, value):
+        body = json.dumps(value).encode()
+        self.send_response(status)
+        self.send_header("content-length", str(len(body)))
+        self.end_headers()
+        self.wfile.write(body)
+
+    def do_POST(self):
+        header = f"content-type: {self.headers['content-type']}\r\n\r\n".encode()
+        form = {
+            part.get_param("name", header="content-disposition"): part.get_payload(decode=True)
+            for part in email.message_from_bytes(header + self.body()).get_payload()
+        }
+        requests.append((self.path, form))
+        self.respond(201, {"id": "t1", "sha256": hashlib.sha256(form["coefficients"]).hexdigest()})
+
+    def do_PUT(self):
+        requests.append((self.path, json.loads(self.body())))
+        self.respond(200, {})
+
+    def log_message(self, *_):
+        pass
+
+
+def sinc(x):
+    return math.sin(math.pi * x) / (math.pi * x) if x else 1.0
+
+
+def exact_lanczos_taps(description, phase):
+    point = description["origin"] + phase / description["phases"]
+    distances = [tap - point for tap in range(description["taps"])]
+    radius = description["taps"] / 2
+    weights = [sinc(x * description["cutoff"]) * sinc(x / radius) for x in distances]
+    total = math.fsum(weights)
+    return [weight / total * 16384 for weight in weights]
+
+
+def check_publishing(url, phases, taps, ratio, cutoff):
+    requests.clear()
+    arguments = f"--phases {phases} --taps {taps} --window lanczos --ratio {ratio}".split()
+    run = subprocess.run(
+        [os.environ["PROGRAM"], *arguments],
+        env={"CONFIGURATOR_URL": url},
+        capture_output=True,
+        text=True,
+        timeout=120,
+    )
+    assert (run.returncode, run.stdout, run.stderr) == (0, "Table t1 is active.\n", ""), run
+
+    (upload_path, form), activation = requests
+    assert upload_path == "/v1/tables" and activation == ("/v1/active-table", {"id": "t1"})
+    description = json.loads(form["description"])
+    assert (description["ratio"], description["cutoff"]) == (ratio, cutoff), description
+
+    rows = [[int(cell) for cell in line.split(b",")] for line in form["coefficients"].splitlines()]
+    assert len(rows) == phases
+    for phase, row in enumerate(rows):
+        assert len(row) == taps and sum(row) == 16384, phase
+        exact = exact_lanczos_taps(description, phase)
+        assert all(abs(tap - value) < 1 for tap, value in zip(row, exact)), phase
+
+
+server = http.server.HTTPServer(("127.0.0.1", 0), Configurator)
+threading.Thread(target=server.serve_forever, daemon=True).start()
+base_url = f"http://127.0.0.1:{server.server_port}/v1"
+check_publishing(base_url, 64, 8, "1080:720", 2 / 3)
+check_publishing(base_url, 33, 5, "720:1080", 1)
+check_publishing(base_url, 4096, 256, "3840:960", 0.25)

@@ -88,11 +88,13 @@ fn redistribute(values: [Scaled], total: i128) -> List<i16> {
       every b in 0..a { inexact[a] != inexact[b] }
     }
 
+    // Each inexact tap lost less than one unit, and the others lost nothing.
     invariant 0 <= values[..at].sum(each => each.remainder) <= inexact.size * total
 
     if value.remainder > 0 { inexact.push(at) }
   }
 
+  // The remainders add up to the shortfall, so no tap has to take two units.
   prove 0 <= shortfall <= inexact.size
   inexact.sort_with((a, b) => values[a].remainder > values[b].remainder)
   for rank in 0..shortfall {

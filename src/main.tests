@@ -167,8 +167,9 @@ test "an activation that isn't confirmed is reported as in doubt" {
   response: PeerResponse = each(:stall, :drop, :late(1s), :status(202), :status(303), :status(500))
   with_tool(() => {
     set_peer_behavior("configurator", Behavior { path: "/active-table", response })
+    since = checkpoint()
     run = run_command(lanczos2)
-    expect run.exit_code == 4 and run.stdout == ""
+    expect run.exit_code == 4 and run.stdout == "" and since.outgoing_calls("PUT").size == 1
     expect run.stderr.contains("table t1 may or may not be active")
   })
 }

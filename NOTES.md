@@ -17,3 +17,12 @@
    upload.
 5. I'm told that my table is active only if the configurator said so, and that it wasn't made
    active only if that's certain.
+
+## Other rules
+- The units that flooring loses go to the taps with the largest remainders, and the earlier tap wins
+  a tie. So a symmetric phase can come out one unit lopsided.
+- Every window is zero on its very edge, even Hamming and rectangular, so phase 0 is symmetric.
+- With one tap, every phase is 16384.
+- A ratio that shrinks doesn't add taps. A large reduction needs a larger `--taps` to filter well.
+- No call is retried. Running the command again uploads the table again.
+- Only memory limits the table's size. One that doesn't fit ends the program before anything is sent.

@@ -164,7 +164,16 @@ test "a refused activation names the table that was left inactive" {
 }
 
 test "an activation that isn't confirmed is reported as in doubt" {
-  response: PeerResponse = each(:stall, :drop, :late(1s), :status(202), :status(303), :status(500))
+  response: PeerResponse = each(
+    :stall,
+    :drop,
+    :late(1s),
+    :status(202),
+    :status(303),
+    :status(500),
+    :status(503),
+    :status(504),
+  )
   with_tool(() => {
     set_peer_behavior("configurator", Behavior { path: "/active-table", response })
     since = checkpoint()

@@ -1,0 +1,86 @@
+import ./design { Design }
+
+const csv = "0,16384,0,0\n-1024,9216,9216,-1024\n"
+const receipt_json = `{"id":"t1","sha256":"abc"}`
+
+fn sample() -> TapTable { TapTable(Design { phases: 2, taps: 4, window: :lanczos }) }
+
+fn remote() -> HttpConfigurator {
+  HttpConfigurator { api: web.Client { site: web.site("https://configurator.example/v1") } }
+}
+
+fn upload_answered_by(answer: web.SendResult) -> Configurator.upload {
+  with Http = web.FakeHttp { replies: [answer] }, Configurator = remote() {
+    Configurator.upload(sample())
+  }
+}
+
+fn activation_answered_by(answer: web.SendResult) -> Configurator.activate {
+  with Http = web.FakeHttp { replies: [answer] }, Configurator = remote() {
+    Configurator.activate("t1")
+  }
+}
+
+test "the upload is a form with the description and a CSV file" {
+  var http = web.FakeHttp { replies: [web.reply(201, receipt_json)] }
+  with Http = edit http, Configurator = remote() { _ = Configurator.upload(sample()) }
+
+  [sent] = http.sent else panic("there's one request")
+  expect sent.method == "POST" and sent.url == "https://configurator.example/v1/tables"
+  form = multipart.read_with_files(sent.header("content-type"), sent.body)
+  expect form.fields.all == [("description", json.encode(sample().description))]
+
+  [file] = form.files else panic("there's one file")
+  expect file.header.field_name == "coefficients" and file.content == csv.bytes
+  expect file.header.client_file_name == "coefficients.csv"
+  expect file.header.client_content_type == "text/csv"
+}
+
+test "a receipt acknowledges the upload with a 200 or a 201, and no other status" {
+  for status in 200..600 {
+    answer = upload_answered_by(web.reply(u16(status), receipt_json))
+    if status is 200 | 201 {
+      expect answer == :stored(Receipt { id: "t1", sha256: "abc" })
+    } else {
+      expect answer is :failed(_)
+    }
+  }
+}
+
+test "a receipt may have other fields" {
+  body = `{ "size": 34, "sha256": "abc", "id": "t1" }`
+  expect upload_answered_by(web.reply(200, body)) == :stored(Receipt { id: "t1", sha256: "abc" })
+}
+
+test "the activation names the table in JSON" {
+  var http = web.FakeHttp { replies: [web.reply(204)] }
+  with Http = edit http, Configurator = remote() { _ = Configurator.activate(`a "b"/c`) }
+
+  [sent] = http.sent else panic("there's one request")
+  expect sent.method == "PUT" and sent.url == "https://configurator.example/v1/active-table"
+  expect sent.header("content-type") == "application/json"
+  expect sent.body == `{"id":"a \"b\"/c"}`.bytes
+}
+
+test "every status says that the table is active, was refused or is in doubt" {
+  for status in 200..600 {
+    answer = activation_answered_by(web.reply(u16(status)))
+    match status {
+      200 | 201 | 204 => { expect answer is :active }
+      408 | 499 => { expect answer is :unconfirmed(_) }  // Someone stopped waiting.
+      400..=498 => { expect answer is :refused(_) }
+      else => { expect answer is :unconfirmed(_) }
+    }
+  }
+}
+
+test "a conflict that says the work was already done isn't a refusal" {
+  conflict = web.reply(409, headers: [("x-already-done", "true")])
+  expect activation_answered_by(conflict) is :unconfirmed(_)
+}
+
+test "an activation with no answer is in doubt, unless it was never sent" {
+  expect activation_answered_by(:timed_out) is :unconfirmed(_)
+  expect activation_answered_by(:canceled(none)) is :unconfirmed(_)
+  expect activation_answered_by(:not_sent(each(:timed_out, :peer_closed))) is :refused(_)
+}

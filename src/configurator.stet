@@ -27,17 +27,21 @@ pub HttpConfigurator is Configurator {
   }
 
   fn activate(self, id: Str) -> Configurator.activate {
-    call = web.Request { method: "PUT", body: :json(json.encode(Activation { id })) }
-    response = @api.request("/active-table", call) catch e {
+    // Without :once, the client may send a PUT again if its connection closes.
+    call = web.Request { method: "PUT", body: :json(json.encode(Activation { id })), effect: :once }
+    outcome = @api.send("/active-table", call)
+    status = outcome.status()
+    if status is some(200 | 201 | 204) { return :active }
+
+    response = outcome.require_success(call) catch e {
+      // The client also takes a 503 or a 507 with Retry-After to have had no effect. But a gateway
+      // can answer that way after it has passed the request on.
+      is_refused = e.had_no_effect() and status is not some(500..=599)
       reason = e.operator_message()
-      return if e.had_no_effect() { :refused(reason) } else { :unconfirmed(reason) }
+      return if is_refused { :refused(reason) } else { :unconfirmed(reason) }
     }
 
-    if response.status is 200 | 201 | 204 {
-      :active
-    } else {
-      :unconfirmed(unexpected_status(response))
-    }
+    :unconfirmed(unexpected_status(response))
   }
 }
 

@@ -84,3 +84,18 @@ test "an activation with no answer is in doubt, unless it was never sent" {
   expect activation_answered_by(:canceled(none)) is :unconfirmed(_)
   expect activation_answered_by(:not_sent(each(:timed_out, :peer_closed))) is :refused(_)
 }
+
+test "a server error leaves the activation in doubt, even if it asks for a retry" {
+  // A gateway can answer this way after it has passed the request on.
+  for status in 500..600 {
+    busy = web.reply(u16(status), headers: [("retry-after", "5")])
+    expect activation_answered_by(busy) is :unconfirmed(_)
+  }
+}
+
+test "the status decides an activation whose answer has too long a body" {
+  body = " ".repeat(17 << 20)
+  expect activation_answered_by(web.reply(200, body)) is :active
+  expect activation_answered_by(web.reply(403, body)) is :refused(_)
+  expect activation_answered_by(web.reply(503, body)) is :unconfirmed(_)
+}

@@ -16,6 +16,8 @@ requests = []
 
 
 class Configurator(http.server.BaseHTTPRequestHandler):
+    protocol_version = "HTTP/1.1"  # The activation reuses the upload's connection.
+
     def body(self):
         return self.rfile.read(int(self.headers["content-length"]))
 
@@ -37,7 +39,10 @@ class Configurator(http.server.BaseHTTPRequestHandler):
 
     def do_PUT(self):
         requests.append((self.path, json.loads(self.body())))
-        self.respond(200, {})
+        if self.path.startswith("/hangs-up/"):
+            self.close_connection = True
+        else:
+            self.respond(200, {})
 
     def log_message(self, *_):
         pass
@@ -56,16 +61,19 @@ def exact_lanczos_taps(description, phase):
     return [weight / total * 16384 for weight in weights]
 
 
-def check_publishing(url, phases, taps, ratio, cutoff):
+def run_program(url, arguments):
     requests.clear()
-    arguments = f"--phases {phases} --taps {taps} --window lanczos --ratio {ratio}".split()
-    run = subprocess.run(
-        [os.environ["PROGRAM"], *arguments],
+    return subprocess.run(
+        [os.environ["PROGRAM"], *arguments.split()],
         env={"CONFIGURATOR_URL": url},
         capture_output=True,
         text=True,
         timeout=120,
     )
+
+
+def check_publishing(url, phases, taps, ratio, cutoff):
+    run = run_program(url, f"--phases {phases} --taps {taps} --window lanczos --ratio {ratio}")
     assert (run.returncode, run.stdout, run.stderr) == (0, "Table t1 is active.\n", ""), run
 
     (upload_path, form), activation = requests
@@ -81,9 +89,16 @@ def check_publishing(url, phases, taps, ratio, cutoff):
         assert all(abs(tap - value) < 1 for tap, value in zip(row, exact)), phase
 
 
+def check_lost_activation_is_not_repeated(url):
+    run = run_program(url, "--phases 2 --taps 4 --window hann")
+    assert (run.returncode, run.stdout) == (4, ""), run
+    assert [path for path, _ in requests] == ["/hangs-up/tables", "/hangs-up/active-table"]
+
+
 server = http.server.HTTPServer(("127.0.0.1", 0), Configurator)
 threading.Thread(target=server.serve_forever, daemon=True).start()
 base_url = f"http://127.0.0.1:{server.server_port}/v1"
 check_publishing(base_url, 64, 8, "1080:720", 2 / 3)
 check_publishing(base_url, 33, 5, "720:1080", 1)
 check_publishing(base_url, 4096, 256, "3840:960", 0.25)
+check_lost_activation_is_not_repeated(f"http://127.0.0.1:{server.server_port}/hangs-up")

@@ -59,7 +59,7 @@ pub fn Design.weights(self, phase: Size) -> List<Weight> {
 }
 
 pub fn Design.coefficients(self) -> List<Phase> {
-  claim result.size == @phases
+  claim result.size == @phases and every phase in result { phase.taps.size == @taps }
   claim every at, phase in result { quantize(@weights(at)) == phase }
 
   var phases = List<Phase>()

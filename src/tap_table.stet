@@ -7,8 +7,29 @@ import ./design { Design, Ratio }
 import ./quantize { Phase, fraction_bits }
 
 pub type TapTable {
-  pub readonly csv: Text,  // A line for each phase, with its taps in decimal.
+  pub readonly phases: ProofOnly<List<Phase>>,
+  pub readonly csv: Text,
   pub readonly description: Description,
+}
+  claim holds_phases(@csv, @phases)
+
+  // The description is of this file.
+  claim @description.sha256 == codec.hex_of(sha256.sha256_of(@csv))
+  claim @description.phases == @phases.size and @description.fraction_bits == 14
+  claim every phase in @phases { phase.taps.size == @description.taps }
+
+// Whether the file reads back as a line for each phase, each ended by a newline.
+pub spec fn holds_phases(csv: [u8], phases: [Phase]) -> Bool {
+  lines = csv.parts('\n')
+  lines.size == phases.size + 1
+    and lines[phases.size].is_empty()
+    and every at, phase in phases { holds_taps(lines[at], phase.taps) }
+}
+
+// Whether the line reads back as these taps, in decimal with commas between them.
+pub spec fn holds_taps(line: [u8], taps: [i16]) -> Bool {
+  cells = line.parts(',')
+  cells.size == taps.size and every at, tap in taps { parsed_int(cells[at]) == some(Int(tap)) }
 }
 
 pub data Description {
@@ -26,7 +47,11 @@ pub data Description {
 pub Description is Json
 
 pub fn TapTable.new(design: Design) -> TapTable {
-  csv = to_csv(design.coefficients())
+  claim result.phases == design.coefficients()
+  claim result.description.window == design.window.name and result.description.ratio == design.ratio
+
+  phases = design.coefficients()
+  csv = to_csv(phases)
   description = Description {
     phases: design.phases,
     taps: design.taps,
@@ -39,11 +64,48 @@ pub fn TapTable.new(design: Design) -> TapTable {
     sha256: codec.hex(sha256.sha256(csv)),
   }
 
-  TapTable { csv, description }
+  TapTable { phases: proof_only(phases), csv, description }
 }
 
 fn to_csv(phases: [Phase]) -> Text {
+  claim holds_phases(result, phases)
+
   var csv = ""
-  for phase in phases { csv.add(phase.taps.map(tap => "{tap}").join(",") + "\n") }
+  for at, phase in phases {
+    invariant holds_phases(csv, phases[..at])
+
+    line = to_line(phase)
+    proof line_is_added(csv, phases[..at], line, phase)
+    csv.add(line + "\n")
+  }
+
   csv
+}
+
+fn to_line(phase: Phase) -> Text {
+  claim holds_taps(result, phase.taps) and not result.has('\n')
+
+  phase.taps.map(tap => "{tap}").join(",")
+}
+
+proof fn line_is_added(csv: [u8], phases: [Phase], line: [u8], phase: Phase) {
+  require holds_phases(csv, phases), holds_taps(line, phase.taps), not line.has('\n')
+  claim holds_phases(csv + line + ['\n'], phases + [phase])
+
+  splits_after_whole_lines(csv, line)
+}
+
+proof fn splits_after_whole_lines(csv: [u8], line: [u8]) {
+  require csv.parts('\n').last() is some(last) and last.is_empty(), not line.has('\n')
+  decreases csv.size
+  claim (csv + line + ['\n']).parts('\n')
+    == csv.parts('\n')[..csv.parts('\n').size - 1] + [line, []]
+
+  end = csv.find_or_end('\n')
+  parts_join(line, '\n', [])
+  if end < csv.size {
+    splits_after_whole_lines(csv[end + 1..], line)
+    parts_join(csv[..end], '\n', csv[end + 1..] + line + ['\n'])
+    prove csv + line + ['\n'] == csv[..end] + ['\n'] + (csv[end + 1..] + line + ['\n'])
+  }
 }

@@ -9,6 +9,7 @@ import ./tap_table { TapTable }
 
 // No call is retried, since the configurator isn't known to recognize a repeat.
 pub type HttpConfigurator { api: web.Client }
+  claim @api.retry is none
 
 data Activation is Json { id: Text }
 
@@ -19,6 +20,24 @@ pub fn from_env(timeout: Duration) -> HttpConfigurator {
 
 pub HttpConfigurator is Configurator {
   fn upload(self, table: TapTable) -> Configurator.upload {
+    // The one request is a form with this table's file and description, and nothing else.
+    claim web.Http.send.calls.size <= 1
+    claim before web.Http.send(url, _, request) {
+      @api.site.has_address("/tables", url)
+        and request.method == "POST"
+        and any multipart.encode(parts) returned form {
+          are_parts_of(parts, table) and request.body == :bytes(form.content_type, form.body)
+        }
+    }
+
+    // A receipt is what the body of a 200 or a 201 says.
+    claim if result is :stored(receipt) {
+      any web.Http.send(_, _, _) returned :ok(:response(response)) {
+        response.status is 200 | 201
+          and json.means(response.body.strip_prefix("\u{feff}") else response.body, receipt)
+      }
+    }
+
     form = upload_form(table)
     call = web.Request { method: "POST", body: :bytes(form.content_type, form.body) }
     response = @api.request("/tables", call) catch e { return :failed(e.operator_message()) }
@@ -27,6 +46,34 @@ pub HttpConfigurator is Configurator {
   }
 
   fn activate(self, id: Str) -> Configurator.activate {
+    // The one request names this table.
+    claim web.Http.send.calls.size <= 1
+    claim before web.Http.send(url, _, request) {
+      @api.site.has_address("/active-table", url)
+        and request.method == "PUT"
+        and request.effect is :once
+        and request.body is :json(body)
+        and json.spells(body, Activation { id })
+    }
+
+    // The table is active only if the configurator said so, and a whole answer is believed.
+    claim if result is :active {
+      any web.Http.send(_, _, _) returned :ok(answer) { answer.status() is some(200 | 201 | 204) }
+    }
+
+    claim every web.Http.send(_, _, _) returned answer {
+      if answer is :ok(:response(response)) and response.status is 200 | 201 | 204 {
+        result is :active
+      }
+    }
+
+    // It's refused only if the request never left, or got a client error that isn't a timeout.
+    claim if result is :refused(_) {
+      every web.Http.send(_, _, _) returned answer {
+        answer is :ok(outcome) and is_certain_refusal(outcome)
+      }
+    }
+
     // Without :once, the client may send a PUT again if its connection closes.
     call = web.Request { method: "PUT", body: :json(json.encode(Activation { id })), effect: :once }
     outcome = @api.send("/active-table", call)
@@ -43,6 +90,20 @@ pub HttpConfigurator is Configurator {
 
     :unconfirmed(unexpected_status(response))
   }
+}
+
+spec fn is_certain_refusal(outcome: web.SendResult) -> Bool {
+  outcome is :not_sent(_) | :invalid(_)
+    or (outcome.status() is some(status) and 400 <= status <= 498 and status != 408)
+}
+
+spec fn are_parts_of(parts: [multipart.Part], table: TapTable) -> Bool {
+  parts is [
+    :field("description", description),
+    :file("coefficients", "coefficients.csv", "text/csv", file),
+  ]
+    and json.spells(description, table.description)
+    and file == table.csv.bytes
 }
 
 fn upload_form(table: TapTable) -> multipart.EncodedForm {

@@ -11,8 +11,10 @@ import ./publish { Configurator, Failure, publish }
 import ./tap_table { TapTable }
 import ./window { Window }
 
-// Nothing gets around `publish`, whose claims say when a table may be made active.
+// Nothing gets around `publish`, whose claims say when a table may be made active, not even a
+// request that's made directly.
 claim never uses Configurator except [publish]
+claim never uses network except [publish]
 
 // Generates a polyphase scaler's coefficients, uploads them, and makes them active.
 data Options {
@@ -32,6 +34,19 @@ fn Options.design(self) -> Design {
   Design { phases: @phases, taps: @taps, window: @window, ratio: @ratio else Ratio {} }
 }
 
+spec fn asks_for(options: Options, design: Design) -> Bool {
+  (design.phases, design.taps, design.window) == (options.phases, options.taps, options.window)
+    and design.ratio == (options.ratio else Ratio { input: 1, output: 1 })
+}
+
+spec fn exit_code_for(failure: Failure) -> Int {
+  match failure {
+    :not_acknowledged(_) => 1
+    :activation_refused(_, _) => 3
+    :activation_unconfirmed(_, _) => 4
+  }
+}
+
 fn report_failure(failure: Failure) -> u8 {
   match failure {
     :not_acknowledged(reason) => io.report(
@@ -48,6 +63,26 @@ fn report_failure(failure: Failure) -> u8 {
 }
 
 fn main() -> u8 {
+  // What's published is the table that the command line asks for, once, and never in a dry run.
+  claim publish.publish.calls.size <= 1
+  claim before publish(table) {
+    any cli.read<Options>(_, _, _, _, _) returned asked {
+      not asked.dry_run
+        and any TapTable.new(design) returned built {
+          asks_for(asked, design)
+            and built.csv == table.csv
+            and identical(built.description, table.description)
+        }
+    }
+  }
+
+  // The exit code is true to how publishing ended.
+  claim if publish returned _ { result == 0 }
+  claim every publish(_) failed failure { result == exit_code_for(failure) }
+  claim if result == 0 {
+    after cli.read<Options>(_, _, _, _, _) returned asked { asked.dry_run or publish returned _ }
+  }
+
   options = cli.read<Options>("polytap") catch e { return cli.report(e) }
   if options.dry_run {
     Console.print(TapTable(options.design()).csv.trim_end())

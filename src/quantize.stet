@@ -21,6 +21,11 @@ spec fn is_representable(weights: [Weight]) -> Bool {
   total > 0 and every weight in weights { -32768 * total <= weight * 16384 <= 32767 * total }
 }
 
+// How far a tap is above its scaled value, multiplied by the sum of the weights.
+spec fn error_of(taps: [i16], weights: [Weight], at: Int) -> Int {
+  taps[at] * weights.sum() - weights[at] * 16384
+}
+
 // Returns none if the weights can't be scaled to unity in 16 bits.
 pub fn quantize(weights: [Weight]) -> Phase? {
   claim (result is not none) == is_representable(weights)
@@ -28,6 +33,17 @@ pub fn quantize(weights: [Weight]) -> Phase? {
     phase.taps.size == weights.size and every i in 0..weights.size {
       // The tap is less than one unit from its scaled value. Both are multiplied by the sum here.
       (phase.taps[i] * weights.sum() - weights[i] * 16384).abs() < weights.sum()
+    }
+  }
+
+  // No unit could be moved to another tap to make the error smaller, or to an earlier tap without
+  // making it larger.
+  claim if result is some(phase) {
+    every i in 0..weights.size {
+      every j in 0..weights.size {
+        gap = error_of(phase.taps, weights, i) - error_of(phase.taps, weights, j)
+        gap < weights.sum() or (gap == weights.sum() and i < j)
+      }
     }
   }
 
@@ -67,6 +83,11 @@ fn scale(weight: Weight, total: i128) -> Scaled? {
   Scaled { floor, remainder }
 }
 
+spec fn goes_before(values: [Scaled], a: Int, b: Int) -> Bool {
+  values[a].remainder > values[b].remainder
+    or (values[a].remainder == values[b].remainder and a < b)
+}
+
 // Starts from the floors, and gives the units that they lost to the taps with the largest
 // remainders, one each. Among equal remainders, the earlier tap goes first.
 fn redistribute(values: [Scaled], total: i128) -> List<i16> {
@@ -78,6 +99,12 @@ fn redistribute(values: [Scaled], total: i128) -> List<i16> {
     result[i] == value.floor or (value.remainder > 0 and result[i] == value.floor + 1)
   }
 
+  claim every i in 0..values.size {
+    every j in 0..values.size {
+      if result[i] > values[i].floor and result[j] == values[j].floor { goes_before(values, i, j) }
+    }
+  }
+
   var taps = values.map(value => value.floor)
   shortfall = unity - taps.sum(tap => Int(tap))
 
@@ -85,8 +112,10 @@ fn redistribute(values: [Scaled], total: i128) -> List<i16> {
   for at, value in values {
     invariant every i in inexact { i < at and values[i].remainder > 0 }
     invariant every a in 0..inexact.size {
-      every b in 0..a { inexact[a] != inexact[b] }
+      every b in 0..a { inexact[b] < inexact[a] }
     }
+
+    invariant every i in 0..at { values[i].remainder == 0 or inexact.has(i) }
 
     // Each inexact tap lost less than one unit, and the others lost nothing.
     invariant 0 <= values[..at].sum(each => each.remainder) <= inexact.size * total
@@ -97,8 +126,18 @@ fn redistribute(values: [Scaled], total: i128) -> List<i16> {
   // The remainders add up to the shortfall, so no tap has to take two units.
   prove 0 <= shortfall <= inexact.size
   inexact.sort_with((a, b) => values[a].remainder > values[b].remainder)
+  prove every a in 0..inexact.size {
+    every b in 0..a { goes_before(values, inexact[b], inexact[a]) }
+  }
+
+  prove every i in 0..values.size { values[i].remainder == 0 or inexact.has(i) }
+
   for rank in 0..shortfall {
     invariant taps.size == values.size and taps.sum() == unity - shortfall + rank
+    invariant every earlier in 0..rank {
+      taps[inexact[earlier]] == values[inexact[earlier]].floor + 1
+    }
+
     invariant every later in rank..inexact.size {
       taps[inexact[later]] == values[inexact[later]].floor
     }

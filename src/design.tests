@@ -39,6 +39,13 @@ fn expect_textbook_taps(design: Design) {
     exact = if design.taps == 1 { [16384.0] } else { exact_taps(design, phase) }
     expect taps.size == design.taps and taps.sum(tap => Int(tap)) == 16384
     for at, tap in taps { expect (F64(tap) - exact[at]).abs() < 1.0 }
+
+    // The weights are so close to the textbook's that the proofs about them are about it too.
+    weights = design.weights(phase)
+    total = F64(weights.sum())
+    for at, weight in weights {
+      expect (F64(weight) / total * 16384.0 - exact[at]).abs() < 1e-9
+    }
   }
 }
 
@@ -56,6 +63,22 @@ test "the shortest filters fit at any ratio" {
   input = each(10, 11, 13, 15, 20, 30, 1 << 56)
   ratio = Ratio { input, output: 10 }
   expect_textbook_taps(Design { phases: 32, taps: each(1..6), window: each(Window.all), ratio })
+}
+
+test "a weight is the windowed sinc to 48 fraction bits" {
+  // These are the weights times 2^48, from 60-digit arithmetic.
+  (window, exact) = each(
+    (Window.lanczos, [20232778222746.2, 256168649925337.1, 150664550673859.5, -5480770758770.4]),
+    (Window.hann, [12837655490963.9, 251854344462565.7, 134516971619789.9, -1684275357283.3]),
+    (Window.hamming, [15438916995545.1, 252903974312983.7, 138765697952120.9, -4270738786594.3]),
+    (Window.blackman, [6947189744760.3, 243873089788702.7, 110148253220229.9, -659713751148.7]),
+    (
+      Window.rectangular,
+      [45353424298228.3, 264974717592791.2, 187626050773927.4, -34015068223671.2],
+    ),
+  )
+  design = Design { phases: 7, taps: 4, window, ratio: Ratio { input: 3, output: 2 } }
+  for at, weight in design.weights(2) { expect (F64(weight) - exact[at]).abs() < 1.0 }
 }
 
 test "Lanczos-2 gives its well-known half-pixel taps" {

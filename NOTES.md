@@ -19,8 +19,10 @@
    active only if that's certain.
 
 ## Other rules
-- The units that flooring loses go to the taps with the largest remainders, and the earlier tap wins
-  a tie. So a symmetric phase can come out one unit lopsided.
+- The units that flooring loses go to the taps with the largest remainders, as worked out from the
+  48-bit weights. Of two taps with the same weight the earlier goes first, so a symmetric phase can
+  come out one unit lopsided. If two taps of different sizes have exact remainders that tie, or
+  nearly tie, either may go first.
 - Every window is zero on its very edge, even Hamming and rectangular, so phase 0 is symmetric.
 - With one tap, every phase is 16384.
 - A ratio that shrinks doesn't add taps. A large reduction needs a larger `--taps` to filter well.

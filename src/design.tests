@@ -116,6 +116,29 @@ test "opposite phases have mirrored weights" (phases: Few, taps: Few, window: Wi
   }
 }
 
+test "of two taps with the same weight, the earlier is never the smaller" (
+  phases: Few,
+  taps: Few,
+  window: Window,
+  input: Few,
+) {
+  design = Design { phases, taps, window, ratio: Ratio { input } }
+  for phase, row in rows(design) {
+    weights = design.weights(phase)
+    for later in 0..taps {
+      for earlier in 0..later {
+        if weights[earlier] == weights[later] { expect row[earlier] - row[later] is 0 | 1 }
+      }
+    }
+  }
+}
+
+test "the weights' rounding settles a tie between taps of different sizes" {
+  // The first and last taps are 2642.579412… and 594.579412…, with the same remainder to 40 digits.
+  design = Design { phases: 24, taps: 3, window: :hann, ratio: Ratio { input: 3, output: 2 } }
+  expect rows(design)[9] == [2642, 13147, 595]
+}
+
 test "a ratio reads back" (ratio: Ratio) { expect Ratio.read("{ratio}") == ratio }
 
 test "a ratio is two sizes of at least 1" {

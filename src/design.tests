@@ -144,3 +144,71 @@ test "a ratio reads back" (ratio: Ratio) { expect Ratio.read("{ratio}") == ratio
 test "a ratio is two sizes of at least 1" {
   expect Ratio.read(each("", "2", "2:", ":1", "0:1", "1:0", "-2:1", "1.5:1", "3:2:1")) is none
 }
+
+// ## Every tap fits in 16 bits
+
+type Many = Count where it <= 4096
+
+// A tap may be anywhere from -2 to 2. These limits are about -0.27 and 1.05, so that a design
+// between two that were tried is still far from overflowing.
+fn expect_headroom(design: Design, phase: Size) {
+  quantized = quantize(design.weights(phase)) else panic("the phase doesn't fit")
+  expect quantized.taps.all(tap => -4400 <= tap <= 17200)
+}
+
+test "short filters, whose taps are the largest, have headroom at each position and cutoff" {
+  window = each(Window.all)
+  for taps in 1..=10 {
+    for output in 1..=25 {
+      design = Design { phases: 64, taps, window, ratio: Ratio { input: 25, output } }
+      for phase in 0..64 { expect_headroom(design, phase) }
+    }
+  }
+}
+
+test "a phase has headroom in a design of any size" (
+  earlier: u32,
+  later: u32,
+  taps: Many,
+  window: Window,
+  ratio: Ratio,
+) {
+  expect_headroom(Design { phases: Int(earlier) + 1 + later, taps, window, ratio }, earlier)
+}
+
+test "the most extreme designs have headroom" {
+  most = Int.max_value()
+  phases = 1 << 56
+  (input, output) = each((1, 1), (most, 1), (1, most), (most, most - 1), (1000, 1))
+  ratio = Ratio { input, output }
+  design = Design { phases, taps: each(2, 3, 4, 1001), window: each(Window.all), ratio }
+  for phase in [0, 1, phases / 2 - 1, phases / 2, phases - 1] { expect_headroom(design, phase) }
+}
+
+// The next two tests are why a longer filter or another window can't be much worse. A window that
+// only falls is a stack of rectangles, and each rectangle adds up the sinc at the nearest few taps.
+// If every such sum is over 0.9 of the nearest tap's sinc, which is the largest, then no tap is
+// over 1 / 0.9 of its phase's sum.
+
+test "every window only falls from its middle to its edge" {
+  window = each(Window.all)
+  heights = List.filled_by(1001, step => window.height(F64(step) / 1000.0))
+  expect heights.reversed().is_sorted()
+}
+
+test "the sinc at any number of the nearest taps sums to over 0.9 of the nearest" {
+  for output in 1..=40 {
+    cutoff = F64(output) / 40.0
+    for step in 0..=16 {
+      offset = F64(step) / 32.0
+      nearest = sinc(offset * cutoff)
+      var total = 0.0
+      for pixels in 0..500 {
+        for distance in [F64(pixels) + offset, F64(pixels + 1) - offset] {
+          total += sinc(distance * cutoff)
+          expect total > 0.9 * nearest
+        }
+      }
+    }
+  }
+}

@@ -1,5 +1,7 @@
 // Uploads a table, and makes it active once the configurator has acknowledged it.
+import codec
 import json { Json }
+import sha256
 import ./tap_table { TapTable }
 
 pub type TableId = Text where not it.is_empty(), "can't be empty"
@@ -20,10 +22,13 @@ pub type Failure =
 
 // Returns the id of the table, which is now the active one.
 pub fn publish(table: TapTable) -> TableId {
-  // Only a table that was acknowledged, with this table's checksum, is ever made active.
+  // Only a table that was acknowledged, with its file's checksum, is ever made active.
   claim before Configurator.activate(id) {
     any Configurator.upload(sent) returned :stored(receipt) {
-      sent.csv == table.csv and receipt.sha256 == table.description.sha256 and receipt.id == id
+      sent.csv == table.csv
+        and identical(sent.description, table.description)
+        and receipt.sha256 == codec.hex_of(sha256.sha256_of(sent.csv))
+        and receipt.id == id
     }
   }
 

@@ -21,7 +21,7 @@ pub fn from_env(timeout: Duration) -> HttpConfigurator {
 pub HttpConfigurator is Configurator {
   fn upload(self, table: TapTable) -> Configurator.upload {
     // The one request is a form with this table's file and description, and nothing else.
-    claim web.Http.send.calls.size <= 1
+    claim web.Client.request called and web.Http.send.calls.size <= 1
     claim before web.Http.send(url, _, request) {
       @api.site.has_address("/tables", url)
         and request.method == "POST"
@@ -47,7 +47,7 @@ pub HttpConfigurator is Configurator {
 
   fn activate(self, id: Str) -> Configurator.activate {
     // The one request names this table.
-    claim web.Http.send.calls.size <= 1
+    claim web.Client.send called and web.Http.send.calls.size <= 1
     claim before web.Http.send(url, _, request) {
       @api.site.has_address("/active-table", url)
         and request.method == "PUT"

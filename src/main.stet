@@ -11,8 +11,7 @@ import ./publish { Configurator, Failure, publish }
 import ./tap_table { TapTable }
 import ./window { Window }
 
-// Nothing gets around `publish`, whose claims say when a table may be made active, not even a
-// request that's made directly.
+// No call or request gets around `publish`, whose claims say when a table may be made active.
 claim never uses Configurator except [publish]
 claim never uses network except [publish]
 
@@ -76,7 +75,9 @@ fn main() -> u8 {
     }
   }
 
-  // The exit code is true to how publishing ended.
+  // The exit code is true to how publishing ended. Without publishing, only a dry run or a
+  // request such as --help gives 0.
+  claim cli.read<Options> called
   claim if publish returned _ { result == 0 }
   claim every publish(_) failed failure { result == exit_code_for(failure) }
   claim if result == 0 {

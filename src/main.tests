@@ -6,7 +6,7 @@ import sha256
 import tasks
 import server/scenarios {
   Behavior, CommandResult, FakeResponse, PeerRequest, PeerResponse, Peers, checkpoint, peer_address,
-  run_command, set_peer, set_peer_behavior, wait,
+  run_command, set_peer, set_peer_behavior, start_command, wait,
 }
 
 with scenarios
@@ -58,6 +58,16 @@ test "it uploads the table and its description, and makes it active" {
     expect run_command(lanczos2) == CommandResult { stdout: "Table t1 is active.\n" }
     expect Peers.activated == ["t1"] and Peers.tables["t1"].csv == lanczos2_csv
     expect Peers.tables["t1"].description.starts_with(`{"phases":2,"taps":4,"window":"lanczos",`)
+  })
+}
+
+test "an active table exits with 0, even if nobody reads the output" {
+  with_tool(() => {
+    set_peer("configurator", :slow(1s))
+    run = start_command(lanczos2)
+    run.close_output()
+    expect run.wait_for_exit(1m) == 0 and Peers.activated == ["t1"]
+    expect run.stderr().contains("table t1 is active")
   })
 }
 

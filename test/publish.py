@@ -61,12 +61,13 @@ def exact_lanczos_taps(description, phase):
     return [weight / total * 16384 for weight in weights]
 
 
-def run_program(url, arguments):
+def run_program(url, arguments, stdout=subprocess.PIPE):
     requests.clear()
     return subprocess.run(
         [os.environ["PROGRAM"], *arguments.split()],
         env={"CONFIGURATOR_URL": url},
-        capture_output=True,
+        stdout=stdout,
+        stderr=subprocess.PIPE,
         text=True,
         timeout=120,
     )
@@ -95,6 +96,15 @@ def check_lost_activation_is_not_repeated(url):
     assert [path for path, _ in requests] == ["/hangs-up/tables", "/hangs-up/active-table"]
 
 
+def check_full_disk_only_fails_a_dry_run(url):
+    design = "--phases 2 --taps 4 --window hann"
+    with open("/dev/full", "w") as full:
+        run = run_program(url, design, stdout=full)
+        assert run.returncode == 0 and "table t1 is active" in run.stderr, run
+        run = run_program(url, f"{design} --dry-run", stdout=full)
+        assert run.returncode == 101, run
+
+
 server = http.server.HTTPServer(("127.0.0.1", 0), Configurator)
 threading.Thread(target=server.serve_forever, daemon=True).start()
 base_url = f"http://127.0.0.1:{server.server_port}/v1"
@@ -102,3 +112,4 @@ check_publishing(base_url, 64, 8, "1080:720", 2 / 3)
 check_publishing(base_url, 33, 5, "720:1080", 1)
 check_publishing(base_url, 4096, 256, "3840:960", 0.25)
 check_lost_activation_is_not_repeated(f"http://127.0.0.1:{server.server_port}/hangs-up")
+check_full_disk_only_fails_a_dry_run(base_url)

@@ -15,6 +15,10 @@ import ./window { Window }
 claim never uses Configurator except [publish]
 claim never uses network except [publish]
 
+// If a buffered print is lost, the runtime exits with its own code in place of main's. So only
+// --help and a dry run print that way, since their output is all that they do.
+claim never uses Stdout except [cli.read, cli.report, print_table, io.write_stdout]
+
 // Generates a polyphase scaler's coefficients, uploads them, and makes them active.
 data Options {
   phases: Count,           // how many positions there are from one input pixel to the next
@@ -45,6 +49,8 @@ spec fn exit_code_for(failure: Failure) -> Int {
     :activation_unconfirmed(_, _) => 4
   }
 }
+
+fn print_table(table: TapTable) { Console.print(table.csv.trim_end()) }
 
 fn report_failure(failure: Failure) -> u8 {
   match failure {
@@ -84,9 +90,12 @@ fn main() -> u8 {
     after cli.read<Options>(_, _, _, _, _) returned asked { asked.dry_run or publish returned _ }
   }
 
+  // A run that publishes has no buffered print to lose.
+  claim publish never called or (cli.report never called and print_table never called)
+
   options = cli.read<Options>("polytap") catch e { return cli.report(e) }
   if options.dry_run {
-    Console.print(TapTable(options.design()).csv.trim_end())
+    print_table(TapTable(options.design()))
     return 0
   }
 

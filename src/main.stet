@@ -7,7 +7,7 @@ import io
 import system { unquoted_line }
 import ./configurator
 import ./design { Count, Design, Ratio }
-import ./publish { Configurator, Failure, publish }
+import ./publish { Configurator, Failure, TableId, publish }
 import ./tap_table { TapTable }
 import ./window { Window }
 
@@ -51,6 +51,14 @@ spec fn exit_code_for(failure: Failure) -> Int {
 }
 
 fn print_table(table: TapTable) { Console.print(table.csv.trim_end()) }
+
+// The table is active whether or not this can be printed, so it doesn't fail.
+fn report_active(id: TableId) {
+  message: LogLine = "Table {id} is active."
+  io.write_stdout("{message}\n") catch e {
+    Log.line("polytap: table {id} is active, but that couldn't be printed: {e}")
+  }
+}
 
 fn report_failure(failure: Failure) -> u8 {
   match failure {
@@ -102,7 +110,7 @@ fn main() -> u8 {
   remote = configurator.from_env(options.timeout) catch e { return io.report(2, "polytap: {e}") }
   with Configurator = remote {
     id = publish(TapTable(options.design())) catch failure { return report_failure(failure) }
-    Console.line("Table {id} is active.")
+    report_active(id)
   }
 
   0

@@ -36,6 +36,10 @@ class Configurator(http.server.BaseHTTPRequestHandler):
         }
         requests.append((self.path, form))
         self.respond(201, {"id": "t1", "sha256": hashlib.sha256(form["coefficients"]).hexdigest()})
+        if self.path.startswith("/one-request/"):
+            # Closes without warning, at the worst moment: as another request arrives.
+            self.rfile.peek(1)
+            self.close_connection = True
 
     def do_PUT(self):
         requests.append((self.path, json.loads(self.body())))
@@ -96,6 +100,12 @@ def check_lost_activation_is_not_repeated(url):
     assert [path for path, _ in requests] == ["/hangs-up/tables", "/hangs-up/active-table"]
 
 
+def check_server_may_close_after_an_answer(url):
+    run = run_program(url, "--phases 2 --taps 4 --window hann")
+    assert (run.returncode, run.stdout, run.stderr) == (0, "Table t1 is active.\n", ""), run
+    assert [path for path, _ in requests] == ["/one-request/tables", "/one-request/active-table"]
+
+
 def check_full_disk_only_fails_a_dry_run(url):
     design = "--phases 2 --taps 4 --window hann"
     with open("/dev/full", "w") as full:
@@ -112,4 +122,5 @@ check_publishing(base_url, 64, 8, "1080:720", 2 / 3)
 check_publishing(base_url, 33, 5, "720:1080", 1)
 check_publishing(base_url, 4096, 256, "3840:960", 0.25)
 check_lost_activation_is_not_repeated(f"http://127.0.0.1:{server.server_port}/hangs-up")
+check_server_may_close_after_an_answer(f"http://127.0.0.1:{server.server_port}/one-request")
 check_full_disk_only_fails_a_dry_run(base_url)

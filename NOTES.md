@@ -28,5 +28,6 @@
 - A ratio that shrinks doesn't add taps. A large reduction needs a larger `--taps` to filter well.
 - An activation counts as not made only if it was never sent, or got a 4xx other than 408 or 499
   that doesn't say the work was done. Any 5xx leaves it in doubt, even one with Retry-After.
+- Each request has a connection of its own, so the configurator may close one after any answer.
 - No call is retried. Running the command again uploads the table again.
 - Only memory limits the table's size. One that doesn't fit ends the program before anything is sent.

@@ -15,7 +15,10 @@ data Activation is Json { id: Text }
 
 pub fn from_env(timeout: Duration) -> HttpConfigurator {
   url = settings.url("CONFIGURATOR_URL") else fail error.other("CONFIGURATOR_URL isn't set")
-  HttpConfigurator { api: web.Client { site: web.site(url), timeout } }
+
+  // A request is lost if the server closes a reused connection just as it's sent.
+  network = web.Network { reuse: :never }
+  HttpConfigurator { api: web.Client { site: web.site(url), timeout, network } }
 }
 
 pub HttpConfigurator is Configurator {

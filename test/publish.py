@@ -16,7 +16,7 @@ requests = []
 
 
 class Configurator(http.server.BaseHTTPRequestHandler):
-    protocol_version = "HTTP/1.1"  # The activation reuses the upload's connection.
+    protocol_version = "HTTP/1.1"  # A connection stays open, so a client could reuse it.
 
     def body(self):
         return self.rfile.read(int(self.headers["content-length"]))

@@ -47,6 +47,12 @@ test "a receipt acknowledges the upload with a 200 or a 201, and no other status
   }
 }
 
+test "a receipt for an upload that wasn't all taken isn't an acknowledgment" {
+  // The description comes first and has the checksum, so this can be written without the file.
+  early = web.Response { status: each(200, 201), body: receipt_json.bytes, upload_incomplete: true }
+  expect upload_answered_by(:response(early)) is :failed(_)
+}
+
 test "a receipt may have other fields" {
   body = `{ "size": 34, "sha256": "abc", "id": "t1" }`
   expect upload_answered_by(web.reply(200, body)) == :stored(Receipt { id: "t1", sha256: "abc" })

@@ -9,6 +9,7 @@ import http.server
 import json
 import math
 import os
+import re
 import subprocess
 import threading
 
@@ -28,7 +29,16 @@ class Configurator(http.server.BaseHTTPRequestHandler):
         self.end_headers()
         self.wfile.write(body)
 
+    def acknowledge_without_reading_the_file(self):
+        checksum = re.search(rb'"sha256":"(\w+)"', self.rfile.read(1000))[1].decode()
+        requests.append((self.path, None))
+        self.respond(201, {"id": "t1", "sha256": checksum})
+        self.close_connection = True
+
     def do_POST(self):
+        if self.path.startswith("/stops-reading/"):
+            return self.acknowledge_without_reading_the_file()
+
         header = f"content-type: {self.headers['content-type']}\r\n\r\n".encode()
         form = {
             part.get_param("name", header="content-disposition"): part.get_payload(decode=True)
@@ -106,6 +116,13 @@ def check_server_may_close_after_an_answer(url):
     assert [path for path, _ in requests] == ["/one-request/tables", "/one-request/active-table"]
 
 
+def check_unfinished_upload_is_not_made_active(url):
+    # The file is about 30 MB, which is more than the sockets' buffers hold.
+    run = run_program(url, "--phases 1500000 --taps 4 --window hann")
+    assert (run.returncode, run.stdout) == (1, ""), run
+    assert [path for path, _ in requests] == ["/stops-reading/tables"]
+
+
 def check_full_disk_only_fails_a_dry_run(url):
     design = "--phases 2 --taps 4 --window hann"
     with open("/dev/full", "w") as full:
@@ -117,10 +134,12 @@ def check_full_disk_only_fails_a_dry_run(url):
 
 server = http.server.HTTPServer(("127.0.0.1", 0), Configurator)
 threading.Thread(target=server.serve_forever, daemon=True).start()
-base_url = f"http://127.0.0.1:{server.server_port}/v1"
+origin = f"http://127.0.0.1:{server.server_port}"
+base_url = f"{origin}/v1"
 check_publishing(base_url, 64, 8, "1080:720", 2 / 3)
 check_publishing(base_url, 33, 5, "720:1080", 1)
 check_publishing(base_url, 4096, 256, "3840:960", 0.25)
-check_lost_activation_is_not_repeated(f"http://127.0.0.1:{server.server_port}/hangs-up")
-check_server_may_close_after_an_answer(f"http://127.0.0.1:{server.server_port}/one-request")
+check_lost_activation_is_not_repeated(f"{origin}/hangs-up")
+check_server_may_close_after_an_answer(f"{origin}/one-request")
+check_unfinished_upload_is_not_made_active(f"{origin}/stops-reading")
 check_full_disk_only_fails_a_dry_run(base_url)

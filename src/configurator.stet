@@ -33,10 +33,11 @@ pub HttpConfigurator is Configurator {
         }
     }
 
-    // A receipt is what the body of a 200 or a 201 says.
+    // A receipt is what the body of a 200 or a 201 says, in answer to the whole form.
     claim if result is :stored(receipt) {
       any web.Http.send(_, _, _) returned :ok(:response(response)) {
         response.status is 200 | 201
+          and not response.upload_incomplete
           and json.means(response.body.strip_prefix("\u{feff}") else response.body, receipt)
       }
     }

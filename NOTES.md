@@ -4,7 +4,8 @@
 - **What is the configurator's API?** SPEC.md gives none, so the command assumes the one in
   README.md, with no sign-in. Check it against the real configurator before the first use.
 - **What counts as an acknowledgment?** The command takes the strict reading: a 200 or a 201 that
-  gives the table an id and repeats the SHA-256 of the file that was sent.
+  gives the table an id and repeats the SHA-256 of the file that was sent. One from a configurator
+  that's seen to stop reading the upload doesn't count, even if it had that file already.
 - **Is the ratio an input?** SPEC.md speaks of a table for every ratio, but lists only phases, taps
   and window. A scaler that shrinks needs a lower cutoff, so there's an optional `--ratio`.
 

@@ -46,6 +46,10 @@ pub HttpConfigurator is Configurator {
     call = web.Request { method: "POST", body: :bytes(form.content_type, form.body) }
     response = @api.request("/tables", call) catch e { return :failed(e.operator_message()) }
     if response.status is not 200 | 201 { return :failed(unexpected_status(response)) }
+    if response.upload_incomplete {
+      return :failed("the configurator didn't take the whole file")
+    }
+
     :stored(response.parse_json<Receipt>() catch e { return :failed(e.operator_message()) })
   }
 

@@ -24,6 +24,7 @@ pub fn from_env(timeout: Duration) -> HttpConfigurator {
 pub HttpConfigurator is Configurator {
   fn upload(self, table: TapTable) -> Configurator.upload {
     // The one request is a form with this table's file and description, and nothing else.
+    claim never uses network except [web.Client.request]
     claim web.Client.request called and web.Http.send.calls.size <= 1
     claim before web.Http.send(url, _, request) {
       @api.site.has_address("/tables", url)
@@ -55,6 +56,7 @@ pub HttpConfigurator is Configurator {
 
   fn activate(self, id: Str) -> Configurator.activate {
     // The one request names this table.
+    claim never uses network except [web.Client.send]
     claim web.Client.send called and web.Http.send.calls.size <= 1
     claim before web.Http.send(url, _, request) {
       @api.site.has_address("/active-table", url)

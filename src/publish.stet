@@ -33,6 +33,7 @@ pub fn publish(table: TapTable) -> TableId {
   }
 
   claim Configurator.upload.calls.size == 1 and Configurator.activate.calls.size <= 1
+  claim never uses network except [Configurator]
 
   // The outcome is true to what the configurator said.
   claim succeeds == (Configurator.activate returned :active)

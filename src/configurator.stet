@@ -29,6 +29,7 @@ pub HttpConfigurator is Configurator {
     claim before web.Http.send(url, _, request) {
       @api.site.has_address("/tables", url)
         and request.method == "POST"
+        and is_sent_once(request)
         and any multipart.encode(parts) returned form {
           are_parts_of(parts, table) and request.body == :bytes(form.content_type, form.body)
         }
@@ -44,7 +45,7 @@ pub HttpConfigurator is Configurator {
     }
 
     form = upload_form(table)
-    call = web.Request { method: "POST", body: :bytes(form.content_type, form.body) }
+    call = web.Request { method: "POST", body: :bytes(form.content_type, form.body), effect: :once }
     response = @api.request("/tables", call) catch e { return :failed(e.operator_message()) }
     if response.status is not 200 | 201 { return :failed(unexpected_status(response)) }
     if response.upload_incomplete {
@@ -61,7 +62,7 @@ pub HttpConfigurator is Configurator {
     claim before web.Http.send(url, _, request) {
       @api.site.has_address("/active-table", url)
         and request.method == "PUT"
-        and request.effect is :once
+        and is_sent_once(request)
         and request.body is :json(body)
         and json.spells(body, Activation { id })
     }
@@ -84,7 +85,6 @@ pub HttpConfigurator is Configurator {
       }
     }
 
-    // Without :once, the client may send a PUT again if its connection closes.
     call = web.Request { method: "PUT", body: :json(json.encode(Activation { id })), effect: :once }
     outcome = @api.send("/active-table", call)
     status = outcome.status()
@@ -100,6 +100,12 @@ pub HttpConfigurator is Configurator {
 
     :unconfirmed(unexpected_status(response))
   }
+}
+
+// One send can make several requests, by following a redirect, or by repeating a request that it
+// takes to be repeatable.
+spec fn is_sent_once(request: web.Request) -> Bool {
+  request.effect is :once and request.max_redirects == 0
 }
 
 spec fn is_certain_refusal(outcome: web.SendResult) -> Bool {

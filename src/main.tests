@@ -193,6 +193,22 @@ test "an activation that isn't confirmed is reported as in doubt" {
   })
 }
 
+test "a redirect isn't followed, since its target's answer would pass for this one's" {
+  (path, exit_code, requests) = each(("/tables", 1, 1), ("/active-table", 4, 2))
+  response: PeerResponse = :status(each(301, 302, 303, 307, 308))
+  with_tool(() => {
+    set_peer_behavior("configurator", Behavior {
+      path,
+      response,
+      headers: [("location", "/login")],
+    })
+
+    since = checkpoint()
+    expect run_command(lanczos2).exit_code == exit_code
+    expect ["GET", "POST", "PUT"].sum(method => since.outgoing_calls(method).size) == requests
+  })
+}
+
 test "whatever fails, the exit code is true to what the configurator did" {
   with_tool(() => {
     run = simulate(() => run_command(lanczos2))

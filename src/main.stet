@@ -5,7 +5,7 @@
 import cli
 import io
 import system { unquoted_line }
-import ./configurator
+import ./configurator { HttpConfigurator }
 import ./design { Count, Design, Ratio }
 import ./publish { Configurator, Failure, TableId, publish }
 import ./tap_table { TapTable }
@@ -97,6 +97,13 @@ fn main() -> u8 {
   claim if result == 0 {
     after cli.read<Options>(_, _, _, _, _) returned asked { asked.dry_run or publish returned _ }
   }
+
+  // Only the real configurator's word makes a run succeed, or say that it did.
+  claim if result == 0 {
+    publish never called or HttpConfigurator.activate returned :active
+  }
+
+  claim before io.write_stdout(_) { HttpConfigurator.activate returned :active }
 
   // A run that publishes has no buffered print to lose.
   claim publish never called or (cli.report never called and print_table never called)

@@ -11,7 +11,13 @@ pub type Count = Int where it >= 1
 pub data Ratio { input: Count = 1, output: Count = 1 }
 
 pub Ratio is Shown {
-  fn text(self) -> Text { "{@input}:{@output}" }
+  fn text(self) -> Text {
+    claim result.bytes.parts(':') is [input, output]
+      and parsed_int(input) == some(@input)
+      and parsed_int(output) == some(@output)
+
+    "{@input}:{@output}"
+  }
 }
 
 pub Ratio is FromText {

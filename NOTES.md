@@ -1,28 +1,7 @@
 # Notes
 
 ## Open questions
-- **What is the configurator's API?** SPEC.md gives none, so the command assumes the one in
-  README.md, with no sign-in. Check it against the real configurator before the first use.
-- **What counts as an acknowledgment?** The command takes the strict reading: a 200 or a 201 that
-  gives the table an id and repeats the SHA-256 of the file that was sent. One from a configurator
-  that's seen to stop reading the upload doesn't count, even if it had that file already.
-- **Does the configurator work out the checksum itself?** The command trusts that it does. The
-  description has the checksum too, so one that copies it can acknowledge a file that it never read,
-  and with a table of ordinary size the command can't tell. Leaving the checksum out of the
-  description would rule that out, but the configurator could then no longer check the file.
-- **Is the ratio an input?** SPEC.md speaks of a table for every ratio, but lists only phases, taps
-  and window. A scaler that shrinks needs a lower cutoff, so there's an optional `--ratio`.
-- **Should Hamming and rectangular be zero on their very edge?** Every window is, so that phase 0 is
-  symmetric. The cost is a jump after it when the scaler shrinks: with 4 rectangular taps at 4:1,
-  phase 0 of 64 is 5267,5850,5267,0 and phase 1 is 4271,4760,4299,3054. The textbook's heights of
-  0.08 and 1 would remove that jump, and make phase 0 lopsided.
-- **Where does your scaler put phase 0 with an odd number of taps?** Here it's halfway between two
-  pixels, so three taps give 8192,8192,0. Hardware that expects 0,16384,0 would be half a pixel off.
-- **Is there a largest table?** SPEC.md gives none, so only memory limits it. One that doesn't fit
-  ends the program before anything is sent, but a mistyped `--phases` fills memory first. A limit
-  from the hardware would let the command refuse it at once.
-- **Should Ctrl-C say how far the run got?** A signal ends it with no message, though the table may
-  be active by then. It could wait, and report the activation as in doubt.
+None.
 
 ## Rules that must always hold
 1. A flat color stays flat: each phase's taps sum to exactly 16384.
@@ -33,8 +12,39 @@
    upload.
 5. I'm told that my table is active only if the configurator said so, and that it wasn't made
    active only if that's certain.
+6. No table of a plan is made active until every table in it has been acknowledged, and then only
+   the one that I named.
+7. Each table of a plan is, byte for byte, the file that a run of its own gives.
+8. Publishing a plan exits with 0 only if every table was acknowledged, and the one that I named, if
+   any, is active.
 
 ## Other rules
+### Decided by the owner
+- The configurator's API is the one in README.md, with no sign-in.
+- An acknowledgment is a 200 or a 201 that gives the table an id and repeats the SHA-256 of the file
+  that was sent. One from a configurator that's seen to stop reading the upload doesn't count, even
+  if it had that file already. Nor does one whose id this run already got for a different file.
+- The description keeps its checksum, and the configurator is trusted to work out its own. One that
+  copies it can acknowledge a file that it never read.
+- The ratio is an optional input, since a scaler that shrinks needs a lower cutoff.
+- Every window is zero on its very edge, so that phase 0 is symmetric. With Hamming and rectangular,
+  that leaves a jump after phase 0 when the scaler shrinks.
+- With an odd number of taps, phase 0 is halfway between two pixels, so three give 8192,8192,0.
+- Only memory limits a table's size. One that doesn't fit ends the program before anything is sent.
+- A signal such as Ctrl-C ends the run with no message, though a table may be active by then.
+
+### Plans
+- Only spaces and tabs separate a line's fields, and only LF or CRLF ends a line. A byte order mark
+  at the start is skipped, and a comment needn't be UTF-8.
+- A name may begin with `-`, so `--activate` takes the next argument, whatever it is.
+- The command line and the whole plan are checked before `CONFIGURATOR_URL`, which a dry run doesn't
+  need.
+- All of a plan's tables are in memory at once, even in a dry run.
+- If a reused id had gone to several identical files, the message names the first of them.
+- A line that can't be printed goes to standard error as it is. A pipe whose reader is only slow
+  doesn't count as full, so the run waits for it.
+
+### Taps and requests
 - The units that flooring loses go to the taps with the largest remainders, as worked out from the
   48-bit weights. Of two taps with the same weight the earlier goes first, so a symmetric phase can
   come out one unit lopsided. If two taps of different sizes have exact remainders that tie, or
@@ -45,3 +55,5 @@
   that doesn't say the work was done. Any 5xx leaves it in doubt, even one with Retry-After.
 - Each request has a connection of its own, so the configurator may close one after any answer.
 - No call is retried. Running the command again uploads the table again.
+- Of the 200 characters that are shown of a 4xx's or a 5xx's body, each is a Unicode code point,
+  counted before it's escaped. Bytes that aren't UTF-8 are shown as U+FFFD.

@@ -11,6 +11,8 @@ import ./tap_table { TapTable }
 pub type HttpConfigurator { api: web.Client }
   claim @api.retry is none
 
+const explanation_chars = 200
+
 data Activation is Json { id: Text }
 
 pub fn from_env(timeout: Duration) -> HttpConfigurator {
@@ -24,8 +26,8 @@ pub fn from_env(timeout: Duration) -> HttpConfigurator {
 pub HttpConfigurator is Configurator {
   fn upload(self, table: TapTable) -> Configurator.upload {
     // The one request is a form with this table's file and description, and nothing else.
-    claim never uses network except [web.Client.request]
-    claim web.Client.request called and web.Http.send.calls.size <= 1
+    claim never uses network except [web.Client.send]
+    claim web.Client.send called and web.Http.send.calls.size <= 1
     claim before web.Http.send(url, _, request) {
       @api.site.has_address("/tables", url)
         and request.method == "POST"
@@ -45,9 +47,11 @@ pub HttpConfigurator is Configurator {
     }
 
     form = upload_form(table)
-    call = web.Request { method: "POST", body: :bytes(form.content_type, form.body), effect: :once }
-    response = @api.request("/tables", call) catch e { return :failed(e.operator_message()) }
-    if response.status is not 200 | 201 { return :failed(unexpected_status(response)) }
+    call = write_request("POST", :bytes(form.content_type, form.body))
+    outcome = @api.send("/tables", call)
+    why = explanation(outcome)
+    response = outcome.require_success(call) catch e { return :failed(e.operator_message() + why) }
+    if response.status is not 200 | 201 { return :failed(unexpected_status(response) + why) }
     if response.upload_incomplete {
       return :failed("the configurator didn't take the whole file")
     }
@@ -85,20 +89,21 @@ pub HttpConfigurator is Configurator {
       }
     }
 
-    call = web.Request { method: "PUT", body: :json(json.encode(Activation { id })), effect: :once }
+    call = write_request("PUT", :json(json.encode(Activation { id })))
     outcome = @api.send("/active-table", call)
     status = outcome.status()
     if status is some(200 | 201 | 204) { return :active }
 
+    why = explanation(outcome)
     response = outcome.require_success(call) catch e {
       // The client also takes a 503 or a 507 with Retry-After to have had no effect. But a gateway
       // can answer that way after it has passed the request on.
       is_refused = e.had_no_effect() and status is not some(500..=599)
-      reason = e.operator_message()
+      reason = e.operator_message() + why
       return if is_refused { :refused(reason) } else { :unconfirmed(reason) }
     }
 
-    :unconfirmed(unexpected_status(response))
+    :unconfirmed(unexpected_status(response) + why)
   }
 }
 
@@ -122,6 +127,12 @@ spec fn are_parts_of(parts: [multipart.Part], table: TapTable) -> Bool {
     and file == table.csv.bytes
 }
 
+// Without `truncate_body`, the client drops all of a body that's too long, and its start may be a
+// refusal's explanation.
+fn write_request(method: Str, take body: web.Body) -> web.Request {
+  web.Request { method, body, effect: :once, truncate_body: true }
+}
+
 fn upload_form(table: TapTable) -> multipart.EncodedForm {
   description = json.encode(table.description)
   multipart.encode([
@@ -135,4 +146,17 @@ fn upload_form(table: TapTable) -> multipart.EncodedForm {
 // Not every 2xx means that the work is done. A 202 only says that it may be done later.
 fn unexpected_status(response: web.Response) -> Text {
   "the configurator answered {response.status}, which doesn't say that it's done"
+}
+
+// Returns the start of a 4xx's or a 5xx's body, worded to follow a reason, or else nothing. Control
+// characters are left for whoever prints it to escape.
+fn explanation(outcome: web.SendResult) -> Text {
+  :response(response) = outcome else return ""
+  if response.status is not 400..=599 or response.body.is_empty() { return "" }
+
+  // No character takes more than four bytes.
+  start = response.body.first_items(4 * explanation_chars).utf8_lossy()
+  var text = ". The configurator said: "
+  for char in start.char_list().first_items(explanation_chars) { text.push_char(char) }
+  text
 }

@@ -105,3 +105,48 @@ test "the status decides an activation whose answer has too long a body" {
   expect activation_answered_by(web.reply(403, body)) is :refused(_)
   expect activation_answered_by(web.reply(503, body)) is :unconfirmed(_)
 }
+
+fn reasons_for(answer: web.SendResult) -> List<Text> {
+  :failed(upload) = upload_answered_by(answer) else panic("the upload was acknowledged")
+  match activation_answered_by(answer) {
+    :refused(activation) | :unconfirmed(activation) => [upload, activation]
+    else => panic("the activation has no reason")
+  }
+}
+
+test "both requests show the body of every 4xx and 5xx, and of no other status" {
+  for status in 205..600 {
+    for reason in reasons_for(web.reply(u16(status), "too many taps")) {
+      expect reason.ends_with("said: too many taps") == (status >= 400)
+    }
+  }
+}
+
+test "a conflict that says the work was already done shows its body too" {
+  conflict = web.reply(409, "seen before", headers: [("x-already-done", "true")])
+  expect reasons_for(conflict).all(reason => reason.ends_with("said: seen before"))
+}
+
+test "a body is cut after 200 characters, however many bytes they take" {
+  char = each("a", "é", "€", "😀")
+  size = each(199, 200, 201, 1000)
+  for reason in reasons_for(web.reply(422, char.repeat(size))) {
+    expect reason.ends_with("said: {char.repeat(min(size, 200))}")
+  }
+}
+
+test "a body that's too long to read still shows its start" {
+  reasons = reasons_for(web.reply(500, "x".repeat(17 << 20)))
+  expect reasons.all(reason => reason.ends_with("said: {"x".repeat(200)}"))
+}
+
+test "a body needn't be UTF-8, and an empty one isn't mentioned" {
+  latin1 = web.Response { status: 400, body: ['c', 'a', 'f', 0xe9, '!'] }
+  expect reasons_for(:response(latin1)).all(reason => reason.ends_with("said: caf\u{fffd}!"))
+  expect reasons_for(web.reply(400)).all(reason => not reason.contains("said"))
+}
+
+test "a conflict that says the work was done isn't a refusal, however long its body" {
+  conflict = web.reply(409, " ".repeat(17 << 20), headers: [("x-already-done", "true")])
+  expect activation_answered_by(conflict) is :unconfirmed(_)
+}

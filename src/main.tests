@@ -193,6 +193,25 @@ test "an activation that isn't confirmed is reported as in doubt" {
   })
 }
 
+test "a refusal shows 200 characters of its body on one line, with control characters escaped" {
+  (path, status, exit_code) = each(
+    ("/tables", 422, 1),
+    ("/tables", 500, 1),
+    ("/active-table", 409, 3),
+    ("/active-table", 503, 4),
+  )
+  (body, shown) = each(
+    ("no\r\n\u{1b}[2Jroom\u{7f}", `no\x0d\x0a\x1b[2Jroom\x7f`),
+    ("\u{9b}".repeat(201), `\xc2\x9b`.repeat(200)),
+  )
+  with_tool(() => {
+    set_peer_behavior("configurator", Behavior { path, response: :status(status), body })
+    run = run_command(lanczos2)
+    expect run.exit_code == exit_code and run.stdout == "" and run.stderr.contains("{status}")
+    expect run.stderr.ends_with("The configurator said: {shown}\n")
+  })
+}
+
 test "a redirect isn't followed, since its target's answer would pass for this one's" {
   (path, exit_code, requests) = each(("/tables", 1, 1), ("/active-table", 4, 2))
   response: PeerResponse = :status(each(301, 302, 303, 307, 308))

@@ -1,0 +1,83 @@
+// Reads a plan, which has a line `NAME PHASES TAPS WINDOW IN:OUT` for each table.
+import ./design { Count, Design, Ratio }
+import ./window { Window }
+
+const separators = ascii_set(" \t")
+const name_chars = ascii_set_where(c => c is 'a'..='z' | 'A'..='Z' | '0'..='9' | '-' | '_' | '.')
+
+// Only the table of a run without a plan has no name.
+pub data Entry { name: Text?, design: Design }
+
+// Each Text is the field as it was written.
+pub type Mistake =
+  | field_count(Size)
+  | name(Text)
+  | phases(Text)
+  | taps(Text)
+  | window(Text)
+  | ratio(Text)
+  | repeated_name(Text)
+
+pub type Problem = wrong_line(number: Int, Mistake) | no_tables
+
+// Returns the plan's tables in order, or fails at its first wrong line.
+pub fn parse(text: Str) -> List<Entry> {
+  var entries = List<Entry>(), names = Set<Text>()
+  for at, line in text.lines() {
+    number = at + 1
+    fields = fields_of(line)
+    name = fields.first() else continue
+    entry = parse_entry(fields) catch mistake { fail Problem.wrong_line(number, mistake) }
+    if names.has(name) { fail Problem.wrong_line(number, :repeated_name(name)) }
+    names.add(name)
+    entries.push(entry)
+  }
+
+  if entries.is_empty() { fail Problem.no_tables }
+  entries
+}
+
+fn fields_of(line: Str) -> List<Str> {
+  (before_comment, _) = line.cut('#')
+  before_comment.split_in(separators).filter(field => not field.is_empty())
+}
+
+fn parse_entry(fields: [Str]) -> Entry {
+  if fields.size is not 4 | 5 { fail Mistake.field_count(fields.size) }
+  name = fields[0]
+  if not name.bytes.all(byte => name_chars.has(byte)) { fail Mistake.name(name) }
+
+  phases = parse_count(fields[1]) else fail Mistake.phases(fields[1])
+  taps = parse_count(fields[2]) else fail Mistake.taps(fields[2])
+  window = Window.from_name(fields[3]) else fail Mistake.window(fields[3])
+  var ratio = Ratio {}
+  if fields.get(4) is some(field) { ratio = Ratio.read(field) else fail Mistake.ratio(field) }
+  Entry { name, design: Design { phases, taps, window, ratio } }
+}
+
+// Like an option, and unlike a ratio's sizes, this may have a sign.
+fn parse_count(field: Str) -> Count? { Count.of(try field.to_int()) }
+
+pub Problem is Shown {
+  fn text(self) -> LogLine {
+    match self {
+      :wrong_line(number, mistake) => "line {number}: {mistake}"
+      :no_tables => "it has no tables"
+    }
+  }
+}
+
+pub Mistake is Shown {
+  fn text(self) -> LogLine {
+    match self {
+      :field_count(count) => "expected NAME PHASES TAPS WINDOW and perhaps IN:OUT, but found {count.with_noun("field", "fields")}"
+      :name(name) => "the name {name} may have only ASCII letters, digits, -, _ and ."
+      :phases(field) => "PHASES must be an integer of at least 1, not {field}"
+      :taps(field) => "TAPS must be an integer of at least 1, not {field}"
+      :window(field) =>
+        "WINDOW must be lanczos, hann, hamming, blackman or rectangular, not {field}"
+      :ratio(field) => "IN:OUT must be two sizes of at least 1, as in 1920:1280, not {field}"
+      :repeated_name(name) => "the name {name} is already taken"
+    }
+  }
+}

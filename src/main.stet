@@ -44,7 +44,7 @@ spec fn asks_for(options: Options, design: Design) -> Bool {
 
 spec fn exit_code_for(failure: Failure) -> Int {
   match failure {
-    :not_acknowledged(_) => 1
+    :not_acknowledged(_, _) => 1
     :activation_refused(_, _) => 3
     :activation_unconfirmed(_, _) => 4
   }
@@ -62,10 +62,14 @@ fn report_active(id: TableId) {
 
 fn report_failure(failure: Failure) -> u8 {
   match failure {
-    :not_acknowledged(reason) => io.report(
-      1,
-      "polytap: the upload wasn't acknowledged, so nothing was made active: {unquoted_line(reason)}",
-    )
+    :not_acknowledged(name, reason) => {
+      upload =
+        unquoted_line(if name is some(table) { "the upload of {table}" } else { "the upload" })
+      io.report(
+        1,
+        "polytap: {upload} wasn't acknowledged, so nothing was made active: {unquoted_line(reason)}",
+      )
+    }
     :activation_refused(id, reason) =>
       io.report(3, "polytap: table {id} was uploaded, but not made active: {unquoted_line(reason)}")
     :activation_unconfirmed(id, reason) => io.report(
@@ -78,13 +82,14 @@ fn report_failure(failure: Failure) -> u8 {
 fn main() -> u8 {
   // What's published is the table that the command line asks for, once, and never in a dry run.
   claim publish.publish.calls.size <= 1
-  claim before publish(table) {
+  claim before publish(tables, chosen, _) {
     any cli.read<Options>(_, _, _, _, _) returned asked {
       not asked.dry_run
         and any TapTable.new(design) returned built {
           asks_for(asked, design)
-            and built.csv == table.csv
-            and identical(built.description, table.description)
+            and tables is [table]
+            and publish.is_same_table(built, table)
+            and chosen == 0
         }
     }
   }
@@ -93,7 +98,7 @@ fn main() -> u8 {
   // request such as --help gives 0.
   claim cli.read<Options> called
   claim if publish returned _ { result == 0 }
-  claim every publish(_) failed failure { result == exit_code_for(failure) }
+  claim every publish(_, _, _) failed failure { result == exit_code_for(failure) }
   claim if result == 0 {
     after cli.read<Options>(_, _, _, _, _) returned asked { asked.dry_run or publish returned _ }
   }
@@ -116,8 +121,9 @@ fn main() -> u8 {
 
   remote = configurator.from_env(options.timeout) catch e { return io.report(2, "polytap: {e}") }
   with Configurator = remote {
-    id = publish(TapTable(options.design())) catch failure { return report_failure(failure) }
-    report_active(id)
+    tables: List<TapTable> = [TapTable(options.design())]
+    active = publish(tables, 0, (_, _) => {}) catch failure { return report_failure(failure) }
+    if active is some(id) { report_active(id) }
   }
 
   0

@@ -33,6 +33,7 @@ pub spec fn holds_taps(line: [u8], taps: [i16]) -> Bool {
 }
 
 pub data Description {
+  name: Text?,  // Only a plan's tables have one.
   phases: Int,
   taps: Int,
   window: Text,
@@ -46,13 +47,15 @@ pub data Description {
 
 pub Description is Json
 
-pub fn TapTable.new(design: Design) -> TapTable {
+pub fn TapTable.new(design: Design, name: Str? = none) -> TapTable {
   claim result.phases == design.coefficients()
   claim result.description.window == design.window.name and result.description.ratio == design.ratio
+  claim result.description.name == name
 
   phases = design.coefficients()
   csv = to_csv(phases)
   description = Description {
+    name,
     phases: design.phases,
     taps: design.taps,
     window: design.window.name,
@@ -65,6 +68,10 @@ pub fn TapTable.new(design: Design) -> TapTable {
   }
 
   TapTable { phases: proof_only(phases), csv, description }
+}
+
+pub proof fn name_does_not_change_the_file(design: Design, name: Str) {
+  claim TapTable(design, name).csv == TapTable(design).csv
 }
 
 fn to_csv(phases: [Phase]) -> Text {

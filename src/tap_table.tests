@@ -16,3 +16,11 @@ test "the description says how the table was made" {
       + `"fraction_bits":14,"rounding":"largest remainder",`
       + `"sha256":"0d77646730635fc8b9b1a9ee219cd9513ef0722c198fd3c72178298cabee5af1"}`
 }
+
+test "a name is added to the description, and changes nothing else" {
+  design = Design { phases: 2, taps: 4, window: :hann }
+  named = TapTable(design, "uhd")
+  expect named.csv == TapTable(design).csv
+  expect json.encode(named.description)
+    == `{"name":"uhd",` + json.encode(TapTable(design).description)[1..]
+}

@@ -1,4 +1,5 @@
 // polytap --phases N --taps N --window SHAPE [--ratio IN:OUT] [--timeout TIME] [--dry-run]
+// polytap --plan FILE [--activate NAME] [--timeout TIME] [--dry-run]
 //
 // Generates a polyphase scaler's coefficients, uploads them to the display configurator at
 // CONFIGURATOR_URL, and makes them active.
@@ -7,6 +8,7 @@ import io
 import system { unquoted_line }
 import ./configurator { HttpConfigurator }
 import ./design { Count, Design, Ratio }
+import ./plan { Entry }
 import ./publish { Configurator, Failure, TableId, publish }
 import ./tap_table { TapTable }
 import ./window { Window }
@@ -20,26 +22,78 @@ claim never uses network except [publish]
 claim never uses Stdout except [cli.read, cli.report, print_table, io.write_stdout]
 
 // Generates a polyphase scaler's coefficients, uploads them, and makes them active.
+// It needs either --phases, --taps and --window, or --plan.
 data Options {
-  phases: Count,           // how many positions there are from one input pixel to the next
-  taps: Count,             // how many input pixels go into each output pixel
-  window: Window,          // the shape that tapers the sinc
+  phases: Count?,          // how many positions there are from one input pixel to the next
+  taps: Count?,            // how many input pixels go into each output pixel
+  window: Window?,         // the shape that tapers the sinc
   ratio: Ratio?,           // input and output sizes, such as 1920:1280, if the scaler shrinks
+  plan: cli.File?,         // a set of tables, with NAME PHASES TAPS WINDOW [IN:OUT] on each line
+  activate: cli.AnyText?,  // which of the plan's tables to make active, once all are uploaded
   timeout: Timeout = 30s,  // how long to wait for each of the configurator's answers
-  dry_run: Bool,           // print the table as CSV, and send nothing
+  dry_run: Bool,           // print each table as CSV, and send nothing
 }
 
-Options is cli.Cli { window as "--window", ratio as "--ratio IN:OUT" }
+Options is cli.Cli {
+  window as "--window", ratio as "--ratio IN:OUT", activate as "--activate NAME"
+}
 
 type Timeout = Duration where it > 0s, "must be more than zero"
 
-fn Options.design(self) -> Design {
-  Design { phases: @phases, taps: @taps, window: @window, ratio: @ratio else Ratio {} }
+// The tables that a run makes, and the position of the one that it makes active.
+data Job { entries: List<Entry>, chosen: Size? }
+
+data BadInput { message: LogLine }
+
+fn Options.job(self) -> Job {
+  name = @activate.map(name => name.text())
+  file = @plan else {
+    if name is some(given) {
+      fail BadInput { message: "--activate {unquoted_line(given)} needs --plan (see --help)" }
+    }
+
+    return Job { entries: [Entry { name: none, design: @design() }], chosen: 0 }
+  }
+
+  if (@phases, @taps, @window, @ratio) is not (none, none, none, none) {
+    fail BadInput {
+      message: "--plan can't be used with --phases, --taps, --window or --ratio (see --help)",
+    }
+  }
+
+  entries = read_plan(file.path())
+  wanted = name else return Job { entries, chosen: none }
+  chosen = entries.find_where(entry => entry.name == wanted)
+    else fail BadInput { message: "the plan has no table named {unquoted_line(wanted)}" }
+  Job { entries, chosen }
 }
 
-spec fn asks_for(options: Options, design: Design) -> Bool {
-  (design.phases, design.taps, design.window) == (options.phases, options.taps, options.window)
-    and design.ratio == (options.ratio else Ratio { input: 1, output: 1 })
+fn Options.design(self) -> Design {
+  Design {
+    phases: @phases else fail missing("--phases"),
+    taps: @taps else fail missing("--taps"),
+    window: @window else fail missing("--window"),
+    ratio: @ratio else Ratio {},
+  }
+}
+
+fn missing(option: Str) -> BadInput {
+  BadInput { message: "{unquoted_line(option)} is needed (see --help)" }
+}
+
+fn read_plan(path: Path) -> List<Entry> {
+  contents = io.read(path) catch e { fail BadInput { message: "the plan can't be read: {e}" } }
+
+  // Bytes that aren't UTF-8 make their line wrong, unless they're in a comment.
+  plan.parse(contents.utf8_lossy()) catch e { fail BadInput { message: "the plan is wrong: {e}" } }
+}
+
+fn Job.tables(self) -> List<TapTable> { @entries.map(entry => TapTable(entry.design, entry.name)) }
+
+spec fn are_made_from(tables: [TapTable], entries: [Entry]) -> Bool {
+  tables.size == entries.size and every at, entry in entries {
+    publish.is_same_table(tables[at], TapTable(entry.design, entry.name))
+  }
 }
 
 spec fn exit_code_for(failure: Failure) -> Int {
@@ -50,12 +104,23 @@ spec fn exit_code_for(failure: Failure) -> Int {
   }
 }
 
-fn print_table(table: TapTable) { Console.print(table.csv.trim_end()) }
+fn print_table(table: TapTable) {
+  if table.description.name is some(name) { Console.print("# {name}") }
+  Console.print(table.csv.trim_end())
+}
+
+// The table is stored whether or not this can be printed, so it doesn't fail.
+fn report_acknowledged(table: TapTable, id: TableId) {
+  name = table.description.name else return
+  line: LogLine = "{unquoted_line(name)} {unquoted_line(table.description.sha256)} {id}"
+  io.write_stdout("{line}\n") catch _ { Log.line(line) }
+}
 
 // The table is active whether or not this can be printed, so it doesn't fail.
-fn report_active(id: TableId) {
+fn report_active(id: TableId, has_plan: Bool) {
   message: LogLine = "Table {id} is active."
   io.write_stdout("{message}\n") catch e {
+    if has_plan { Log.line(message) }  // Like each of the plan's lines before it.
     Log.line("polytap: table {id} is active, but that couldn't be printed: {e}")
   }
 }
@@ -80,16 +145,13 @@ fn report_failure(failure: Failure) -> u8 {
 }
 
 fn main() -> u8 {
-  // What's published is the table that the command line asks for, once, and never in a dry run.
+  // What's published is the job that the command line asks for, once, and never in a dry run.
   claim publish.publish.calls.size <= 1
   claim before publish(tables, chosen, _) {
     any cli.read<Options>(_, _, _, _, _) returned asked {
       not asked.dry_run
-        and any TapTable.new(design) returned built {
-          asks_for(asked, design)
-            and tables is [table]
-            and publish.is_same_table(built, table)
-            and chosen == 0
+        and any Options.job(options) returned job {
+          identical(options, asked) and chosen == job.chosen and are_made_from(tables, job.entries)
         }
     }
   }
@@ -105,25 +167,35 @@ fn main() -> u8 {
 
   // Only the real configurator's word makes a run succeed, or say that it did.
   claim if result == 0 {
-    publish never called or HttpConfigurator.activate returned :active
+    publish never called
+      or publish(chosen: none) called
+      or HttpConfigurator.activate returned :active
   }
 
-  claim before io.write_stdout(_) { HttpConfigurator.activate returned :active }
+  claim never uses io.write_stdout except [report_acknowledged, report_active]
+  claim before report_active(_, _) { HttpConfigurator.activate returned :active }
 
   // A run that publishes has no buffered print to lose.
   claim publish never called or (cli.report never called and print_table never called)
 
   options = cli.read<Options>("polytap") catch e { return cli.report(e) }
+  job = options.job() catch e { return io.report(2, "polytap: {e.message}") }
   if options.dry_run {
-    print_table(TapTable(options.design()))
+    for table in job.tables() { print_table(table) }
     return 0
   }
 
   remote = configurator.from_env(options.timeout) catch e { return io.report(2, "polytap: {e}") }
   with Configurator = remote {
-    tables: List<TapTable> = [TapTable(options.design())]
-    active = publish(tables, 0, (_, _) => {}) catch failure { return report_failure(failure) }
-    if active is some(id) { report_active(id) }
+    active = publish(
+      job.tables(),
+      job.chosen,
+      (table, id) => report_acknowledged(table, id),
+    ) catch failure {
+      return report_failure(failure)
+    }
+
+    if active is some(id) { report_active(id, options.plan is not none) }
   }
 
   0

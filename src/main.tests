@@ -6,7 +6,7 @@ import sha256
 import tasks
 import server/scenarios {
   Behavior, CommandResult, FakeResponse, PeerRequest, PeerResponse, Peers, checkpoint, peer_address,
-  run_command, set_peer, set_peer_behavior, start_command, wait,
+  run_command, set_peer, set_peer_behavior, start_command, wait, write_file,
 }
 
 with scenarios
@@ -253,5 +253,141 @@ test "two runs at once each make their own table active" {
     for id, upload in Peers.tables {
       expect runs[upload.csv.lines().size - 1].stdout == "Table {id} is active.\n"
     }
+  })
+}
+
+// ## Reading a plan
+
+const tv_plan =
+  "native 4 4 lanczos\nuhd-to-hd 3 3 lanczos 3840:1920\nhd_to_720 2 4 hamming 1920:1280\n"
+
+fn run_plan(contents: [u8], arguments: Str = "") -> CommandResult {
+  write_file("tv.plan", contents)
+  run_command("--plan tv.plan {arguments}")
+}
+
+test "a dry run prints each of a plan's tables under its name, and sends nothing" {
+  stdout: Text = "# native\n0,16384,0,0\n-1374,14231,3817,-290\n-1024,9216,9216,-1024\n"
+    + "-290,3817,14231,-1374\n"
+    + "# uhd-to-hd\n8192,8192,0\n4477,10416,1491\n1491,10416,4477\n"
+    + "# hd_to_720\n2529,11326,2529,0\n0,8192,8192,0\n"
+  with_tool(() => {
+    since = checkpoint()
+    expect run_plan(tv_plan, "--dry-run") == CommandResult { stdout }
+    expect run_plan(tv_plan, "--activate native --dry-run") == CommandResult { stdout }
+    expect since.outgoing_calls("POST").is_empty() and since.outgoing_calls("PUT").is_empty()
+  })
+}
+
+test "a plan may have comments, blank lines, tabs, CRLF and names that differ in case" {
+  contents: Text = "# Enlarging ratios\r\n\r\n  up1.5\t2  4 blackman 720:1080   # broadcast\r\n"
+    + " \t\r\nUP1.5 2 4 blackman 1080:1620#film\r\nbypass 1 1 rectangular"
+  stdout: Text = "# up1.5\n0,16384,0,0\n-241,8433,8433,-241\n"
+    + "# UP1.5\n0,16384,0,0\n-241,8433,8433,-241\n# bypass\n16384\n"
+  with_tool(() => {
+    expect run_plan(contents, "--activate UP1.5 --dry-run") == CommandResult { stdout }
+  })
+}
+
+test "bytes that aren't UTF-8 only matter outside a comment" {
+  with_tool(() => {
+    expect run_plan(concat(["a 1 1 hann # caf", [0xe9]]), "--dry-run").stdout == "# a\n16384\n"
+    expect run_plan(concat(["\ncaf", [0xe9], " 1 1 hann"]), "--dry-run").stderr.contains("line 2:")
+  })
+}
+
+fn expect_bad_input(contents: Str, arguments: Str, message: Str) {
+  mode = each("", "--dry-run")
+  with_tool(() => {
+    write_file("tv.plan", contents)
+    since = checkpoint()
+    run = run_command("{arguments} {mode}")
+    expect run.exit_code == 2 and run.stdout == "" and run.stderr.contains(message)
+    expect since.outgoing_calls("POST").is_empty() and since.outgoing_calls("PUT").is_empty()
+  })
+}
+
+test "a wrong plan is refused at its first wrong line" {
+  (contents, message) = each(
+    (
+      "# Main scaler\nnative 4 4 lanczos\n\nhalf 4 0 lanczos 2:1\nthird 4 8 kaiser 3:1\n",
+      "line 4: TAPS must be an integer of at least 1, not 0",
+    ),
+    (
+      "native 4 4 lanczos\nhalf 4 8 lanczos 2:1\nnative 4 4 lanczos\n",
+      "line 3: the name native is already taken",
+    ),
+    ("native 4 4 lanczos\nhalf 4 8 lanczos 2:1 sharp\n", "line 2: expected NAME PHASES"),
+    ("# Nothing yet\n\n", "no tables"),
+  )
+  expect_bad_input(contents, "--plan tv.plan", message)
+}
+
+test "a plan is refused with a table's own options, or a name that it doesn't have" {
+  (arguments, message) = each(
+    ("--plan tv.plan --phases 4", "--phases"),
+    ("--plan tv.plan --taps 4", "--taps"),
+    ("--plan tv.plan --window hann", "--window"),
+    ("--plan tv.plan --ratio 1:1", "--ratio"),
+    ("--plan tv.plan --activate Native", "no table named Native"),
+    ("--plan other.plan", "can't be read"),
+    ("--activate native", "native needs --plan"),
+    ("--activate native --phases 4 --taps 4 --window lanczos", "native needs --plan"),
+  )
+  expect_bad_input("native 4 4 lanczos\n", arguments, message)
+}
+
+test "without a plan, each of a table's size and window is needed" {
+  (arguments, option) = each(
+    ("", "--phases"),
+    ("--phases 2 --window hann", "--taps"),
+    ("--phases 2 --taps 4", "--window"),
+  )
+  expect_bad_input("", arguments, "polytap: {option} is needed (see --help)\n")
+}
+
+test "a plan's fields are read as their options are" {
+  number = each("3", "+3", "003", "0", "-3", "+", "3.0", "1_0", "0x3", "1e1", "٣")
+  with_tool(() => {
+    for fields in [
+      [number, "4", "hann", "1:1"],
+      ["2", number, "blackman", "3:2"],
+      ["2", "4", number, "1:1"],
+      ["2", "4", "lanczos", "{number}:2"],
+    ] {
+      [phases, taps, window, ratio] = fields
+      alone =
+        run_command("--phases={phases} --taps={taps} --window={window} --ratio={ratio} --dry-run")
+      planned = run_plan("a {phases} {taps} {window} {ratio}", "--dry-run")
+      expect planned.exit_code == alone.exit_code
+      expect planned.stdout == if alone.exit_code == 0 { "# a\n{alone.stdout}" } else { "" }
+    }
+  })
+}
+
+// ## Publishing a plan
+
+// The line that's printed for a table of `tv_plan`, from what the fake configurator has stored.
+fn stored_line(name: Str, id: Str) -> Text {
+  "{name} {codec.hex(sha256.sha256(Peers.tables[id].csv))} {id}\n"
+}
+
+fn tv_lines() -> Text {
+  stored_line("native", "t1") + stored_line("uhd-to-hd", "t2") + stored_line("hd_to_720", "t3")
+}
+
+test "a plan's tables are uploaded in order, and then the named one is made active" {
+  (name, id) = each(("native", "t1"), ("uhd-to-hd", "t2"), ("hd_to_720", "t3"))
+  with_tool(() => {
+    run = run_plan(tv_plan, "--activate {name}")
+    expect run == CommandResult { stdout: "{tv_lines()}Table {id} is active.\n" }
+    expect Peers.activated == [id] and Peers.tables.size == 3
+  })
+}
+
+test "without --activate, a plan leaves the active table alone" {
+  with_tool(() => {
+    run = run_plan(tv_plan)
+    expect run == CommandResult { stdout: tv_lines() } and Peers.activated.is_empty()
   })
 }

@@ -38,6 +38,9 @@ class Configurator(http.server.BaseHTTPRequestHandler):
     def do_POST(self):
         if self.path.startswith("/stops-reading/"):
             return self.acknowledge_without_reading_the_file()
+        if self.path.startswith("/too-large/"):
+            self.close_connection = True
+            return self.respond(413, "at most 1 MB")
 
         header = f"content-type: {self.headers['content-type']}\r\n\r\n".encode()
         form = {
@@ -45,7 +48,8 @@ class Configurator(http.server.BaseHTTPRequestHandler):
             for part in email.message_from_bytes(header + self.body()).get_payload()
         }
         requests.append((self.path, form))
-        self.respond(201, {"id": "t1", "sha256": hashlib.sha256(form["coefficients"]).hexdigest()})
+        checksum = hashlib.sha256(form["coefficients"]).hexdigest()
+        self.respond(201, {"id": f"t{len(requests)}", "sha256": checksum})
         if self.path.startswith("/one-request/"):
             # Closes without warning, at the worst moment: as another request arrives.
             self.rfile.peek(1)
@@ -55,6 +59,8 @@ class Configurator(http.server.BaseHTTPRequestHandler):
         requests.append((self.path, json.loads(self.body())))
         if self.path.startswith("/hangs-up/"):
             self.close_connection = True
+        elif self.path.startswith("/rambles/"):
+            self.respond(409, "locked " * 3_000_000)
         else:
             self.respond(200, {})
 
@@ -75,7 +81,7 @@ def exact_lanczos_taps(description, phase):
     return [weight / total * 16384 for weight in weights]
 
 
-def run_program(url, arguments, stdout=subprocess.PIPE):
+def run_program(url, arguments, stdout=subprocess.PIPE, **options):
     requests.clear()
     return subprocess.run(
         [os.environ["PROGRAM"], *arguments.split()],
@@ -84,6 +90,7 @@ def run_program(url, arguments, stdout=subprocess.PIPE):
         stderr=subprocess.PIPE,
         text=True,
         timeout=120,
+        **options,
     )
 
 
@@ -132,6 +139,58 @@ def check_full_disk_only_fails_a_dry_run(url):
         assert run.returncode == 101, run
 
 
+def check_refusals_say_why(origin):
+    # The refusal comes before the 30 MB file has been sent.
+    run = run_program(f"{origin}/too-large", "--phases 1500000 --taps 4 --window hann")
+    assert run.returncode == 1 and run.stderr.endswith('said: "at most 1 MB"\n'), run
+
+    # The body is 21 MB, which is more than the client reads.
+    run = run_program(f"{origin}/rambles", "--phases 2 --taps 4 --window hann")
+    start = ('"' + "locked " * 30)[:200]
+    assert run.returncode == 3 and run.stderr.endswith(f"said: {start}\n"), run
+
+
+def run_plan(url, designs, **options):
+    """Publishes the designs, checks the requests, and also returns the lines that are due."""
+    with open("set.plan", "w") as plan:
+        plan.writelines(f"n{at} {design}\n" for at, design in enumerate(designs))
+    run = run_program(url, "--plan set.plan --activate n1", **options)
+    assert run.returncode == 0, run
+
+    *uploads, activation = requests
+    assert len(uploads) == len(designs) and activation == ("/v1/active-table", {"id": "t2"})
+    lines = ""
+    for at, (_, form) in enumerate(uploads):
+        assert json.loads(form["description"])["name"] == f"n{at}"
+        lines += f"n{at} {hashlib.sha256(form['coefficients']).hexdigest()} t{at + 1}\n"
+    return run, lines + "Table t2 is active.\n"
+
+
+def check_plan_gives_the_files_of_single_runs(url):
+    designs = ["4096 256 lanczos 3840:960", "33 5 hann 720:1080", "64 8 blackman 3:2"]
+    run, lines = run_plan(url, designs)
+    assert (run.stdout, run.stderr) == (lines, ""), run
+
+    for design, (_, form) in zip(designs, requests[:-1]):
+        arguments = "--phases {} --taps {} --window {} --ratio {}".format(*design.split())
+        assert run_program(url, arguments).returncode == 0
+        assert requests[0][1]["coefficients"] == form["coefficients"], design
+
+
+def check_long_plan(url):
+    run, lines = run_plan(url, [f"8 4 hann {size}:1000" for size in range(1, 2001)])
+    assert (run.stdout, run.stderr) == (lines, "")
+
+
+def check_plan_outlasts_its_output(url):
+    reader, writer = os.pipe()
+    os.close(reader)
+    with open("/dev/full", "w") as full, open(writer, "w") as unread:
+        for stdout in full, unread:
+            run, lines = run_plan(url, ["2 4 hann", "3 4 hann", "4 4 hann"], stdout=stdout)
+            assert run.stderr.startswith(lines), run
+
+
 server = http.server.HTTPServer(("127.0.0.1", 0), Configurator)
 threading.Thread(target=server.serve_forever, daemon=True).start()
 origin = f"http://127.0.0.1:{server.server_port}"
@@ -143,3 +202,7 @@ check_lost_activation_is_not_repeated(f"{origin}/hangs-up")
 check_server_may_close_after_an_answer(f"{origin}/one-request")
 check_unfinished_upload_is_not_made_active(f"{origin}/stops-reading")
 check_full_disk_only_fails_a_dry_run(base_url)
+check_refusals_say_why(origin)
+check_plan_gives_the_files_of_single_runs(base_url)
+check_long_plan(base_url)
+check_plan_outlasts_its_output(base_url)

@@ -56,4 +56,5 @@ None.
 - Each request has a connection of its own, so the configurator may close one after any answer.
 - No call is retried. Running the command again uploads the table again.
 - Of the 200 characters that are shown of a 4xx's or a 5xx's body, each is a Unicode code point,
-  counted before it's escaped. Bytes that aren't UTF-8 are shown as U+FFFD.
+  counted before it's escaped. Bytes that aren't UTF-8 are shown as U+FFFD. None of a body that broke
+  off is shown, and the message says so.

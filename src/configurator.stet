@@ -152,7 +152,12 @@ fn unexpected_status(response: web.Response) -> Text {
 // characters are left for whoever prints it to escape.
 fn explanation(outcome: web.SendResult) -> Text {
   :response(response) = outcome else return ""
-  if response.status is not 400..=599 or response.body.is_empty() { return "" }
+  if response.status is not 400..=599 { return "" }
+
+  // The client keeps none of a body that broke off.
+  if response.body.is_empty() {
+    return if response.truncated { ". Its body broke off" } else { "" }
+  }
 
   // No character takes more than four bytes.
   start = response.body.first_items(4 * explanation_chars).utf8_lossy()

@@ -150,3 +150,9 @@ test "a conflict that says the work was done isn't a refusal, however long its b
   conflict = web.reply(409, " ".repeat(17 << 20), headers: [("x-already-done", "true")])
   expect activation_answered_by(conflict) is :unconfirmed(_)
 }
+
+test "a body that broke off is told apart from an empty one" {
+  broken = web.Response { status: 422, truncated: true, truncation_accepted: true }
+  expect reasons_for(:response(broken)).all(reason => reason.ends_with("Its body broke off"))
+  expect reasons_for(web.reply(422)).all(reason => reason.ends_with("422"))
+}

@@ -46,6 +46,32 @@ data Job { entries: List<Entry>, chosen: Size? }
 data BadInput { message: LogLine }
 
 fn Options.job(self) -> Job {
+  // Without a plan, it's the one table that the options give, which is made active.
+  claim if succeeds and @plan is none {
+    result.entries is [entry]
+      and entry.name is none
+      and asks_for(self, entry.design)
+      and result.chosen == 0
+  }
+
+  // With one, it's all of the plan's tables, and only the one that's named is made active.
+  claim if succeeds and @plan is some(file) {
+    any io.read(path, _) returned contents {
+      path == file.path()
+        and plan.parse(contents.utf8_lossy()) returns entries
+        and result.entries == entries
+    }
+  }
+
+  claim if succeeds and @plan is not none {
+    match @activate {
+      some(name) => result.chosen is some(at)
+        and at < result.entries.size
+        and result.entries[at].name == name.text()
+      none => result.chosen is none
+    }
+  }
+
   name = @activate.map(name => name.text())
   file = @plan else {
     if name is some(given) {
@@ -66,6 +92,12 @@ fn Options.job(self) -> Job {
   chosen = entries.find_where(entry => entry.name == wanted)
     else fail BadInput { message: "the plan has no table named {unquoted_line(wanted)}" }
   Job { entries, chosen }
+}
+
+spec fn asks_for(options: Options, design: Design) -> Bool {
+  (options.phases, options.taps, options.window)
+      == (some(design.phases), some(design.taps), some(design.window))
+    and design.ratio == (options.ratio else Ratio { input: 1, output: 1 })
 }
 
 fn Options.design(self) -> Design {
@@ -172,8 +204,26 @@ fn main() -> u8 {
       or HttpConfigurator.activate returned :active
   }
 
+  claim if result == 0 {
+    publish never called or HttpConfigurator.upload returned :stored(_)
+  }
+
+  claim if result == 0 {
+    HttpConfigurator.upload.calls.size == report_acknowledged.calls.size
+  }
+
+  claim before report_acknowledged(table, id) {
+    last HttpConfigurator.upload(_, sent) returned :stored(receipt)
+      and publish.is_same_table(sent, table)
+      and receipt.id == id
+  }
+
   claim never uses io.write_stdout except [report_acknowledged, report_active]
   claim before report_active(_, _) { HttpConfigurator.activate returned :active }
+  claim before io.write_stdout(_) {
+    HttpConfigurator.activate returned :active
+      or any cli.read<Options>(_, _, _, _, _) returned asked { asked.plan is not none }
+  }
 
   // A run that publishes has no buffered print to lose.
   claim publish never called or (cli.report never called and print_table never called)

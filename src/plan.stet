@@ -22,8 +22,34 @@ pub type Problem = wrong_line(number: Int, Mistake) | no_tables
 
 // Returns the plan's tables in order, or fails at its first wrong line.
 pub fn parse(text: Str) -> List<Entry> {
+  // Each line that has a field gives one table, in order, and no two have the same name.
+  claim if succeeds {
+    not result.is_empty() and result == text.lines().filter_map(entry_on)
+  }
+
+  claim if succeeds {
+    every line in text.lines() { fields_of(line).is_empty() or entry_on(line) is not none }
+  }
+
+  claim if succeeds {
+    every at, entry in result {
+      entry.name is not none and every earlier in 0..at { result[earlier].name != entry.name }
+    }
+  }
+
   var entries = List<Entry>(), names = Set<Text>()
   for at, line in text.lines() {
+    invariant entries == text.lines()[..at].filter_map(entry_on)
+    invariant every done in text.lines()[..at] {
+      fields_of(done).is_empty() or entry_on(done) is not none
+    }
+
+    invariant every done, entry in entries {
+      entry.name is some(name)
+        and names.has(name)
+        and every earlier in 0..done { entries[earlier].name != entry.name }
+    }
+
     number = at + 1
     fields = fields_of(line)
     name = fields.first() else continue
@@ -37,12 +63,25 @@ pub fn parse(text: Str) -> List<Entry> {
   entries
 }
 
+spec fn entry_on(line: Str) -> Entry? {
+  if parse_entry(fields_of(line)) returns entry { entry } else { none }
+}
+
 fn fields_of(line: Str) -> List<Str> {
   (before_comment, _) = line.cut('#')
   before_comment.split_in(separators).filter(field => not field.is_empty())
 }
 
 fn parse_entry(fields: [Str]) -> Entry {
+  claim if succeeds { 4 <= fields.size <= 5 and result.name == fields[0] }
+  claim if succeeds {
+    parsed_int(fields[1]) == result.design.phases
+      and parsed_int(fields[2]) == result.design.taps
+      and fields[3] == result.design.window.name
+      and result.design.ratio
+        == if fields.size == 5 { Ratio.read(fields[4]) } else { Ratio { input: 1, output: 1 } }
+  }
+
   if fields.size is not 4 | 5 { fail Mistake.field_count(fields.size) }
   name = fields[0]
   if not name.bytes.all(byte => name_chars.has(byte)) { fail Mistake.name(name) }

@@ -58,10 +58,25 @@ pub fn publish(
   claim if succeeds { (result is none) == (chosen is none) }
   claim if succeeds and result is some(id) { Configurator.activate(id) called }
   claim if fails Failure(:not_acknowledged(_, _)) { Configurator.activate never called }
+  claim if fails Failure(:not_acknowledged(name, _)) {
+    // It gives up only on an upload that it made, and names that table.
+    count = Configurator.upload.calls.size
+    1 <= count <= tables.size
+      and name == tables[count - 1].description.name
+      and not are_acknowledged(tables[..count], Configurator.upload.calls)
+  }
+
   claim if fails Failure(:activation_refused(_, _)) { Configurator.activate returned :refused(_) }
 
   var ids = List<TableId>(), first_holders = Map<Text, Size>()
   for at, table in tables {
+    invariant ids.size == at and are_acknowledged(tables[..at], Configurator.upload.calls)
+    invariant every done in 0..at { id_from(Configurator.upload.calls[done]) == ids[done] }
+    invariant every id, first in first_holders { first < at and ids[first] == id }
+    invariant every done in 0..at {
+      first_holders.get(ids[done]) is some(first) and tables[first].csv == tables[done].csv
+    }
+
     id = upload(table)
     holder = tables[first_holders.get_or_insert(id, at)]
     if holder.csv != table.csv {

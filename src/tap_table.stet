@@ -52,6 +52,9 @@ pub fn TapTable.new(design: Design, name: Str? = none) -> TapTable {
   claim result.description.window == design.window.name and result.description.ratio == design.ratio
   claim result.description.name == name
 
+  // The file's bytes depend on the design alone.
+  claim result.csv == to_csv(design.coefficients())
+
   phases = design.coefficients()
   csv = to_csv(phases)
   description = Description {
@@ -68,10 +71,6 @@ pub fn TapTable.new(design: Design, name: Str? = none) -> TapTable {
   }
 
   TapTable { phases: proof_only(phases), csv, description }
-}
-
-pub proof fn name_does_not_change_the_file(design: Design, name: Str) {
-  claim TapTable(design, name).csv == TapTable(design).csv
 }
 
 fn to_csv(phases: [Phase]) -> Text {

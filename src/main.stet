@@ -35,7 +35,10 @@ data Options {
 }
 
 Options is cli.Cli {
-  window as "--window", ratio as "--ratio IN:OUT", activate as "--activate NAME"
+  window as "--window",
+  ratio as "--ratio IN:OUT",
+  plan as "--plan FILE",
+  activate as "--activate NAME"
 }
 
 type Timeout = Duration where it > 0s, "must be more than zero"

@@ -17,6 +17,10 @@ None.
 7. Each table of a plan is, byte for byte, the file that a run of its own gives.
 8. Publishing a plan exits with 0 only if every table was acknowledged, and the one that I named, if
    any, is active.
+9. With `--symmetric`, every table that's printed or uploaded is symmetric: of N phases, phase N − p
+   is phase p backwards, and phase 0 without its last tap reads the same from either end.
+10. Without `--symmetric`, every file and description is, byte for byte, what it was before that
+    option existed.
 
 ## Other rules
 ### Decided by the owner
@@ -32,6 +36,7 @@ None.
 - With an odd number of taps, phase 0 is halfway between two pixels, so three give 8192,8192,0.
 - Only memory limits a table's size. One that doesn't fit ends the program before anything is sent.
 - A signal such as Ctrl-C ends the run with no message, though a table may be active by then.
+- When a refusal's body breaks off, it's enough to say so. None of it is shown.
 
 ### Plans
 - Only spaces and tabs separate a line's fields, and only LF or CRLF ends a line. A byte order mark
@@ -44,11 +49,19 @@ None.
 - A line that can't be printed goes to standard error as it is. A pipe whose reader is only slow
   doesn't count as full, so the run waits for it.
 
+### Symmetric tables
+- Of two opposite phases, the lower-numbered one keeps its taps. Phase 0 and the middle phase keep
+  theirs if they already read the same from either end.
+- Rules 1 to 3 still hold. A center tap has to be even for its phase to sum to 16384, so one whose
+  exact value is an odd whole number goes up by one. No other tap is ever a whole unit off.
+- The description has `"symmetric": true` even if no tap changed, and its `rounding` is still
+  `largest remainder`.
+
 ### Taps and requests
 - The units that flooring loses go to the taps with the largest remainders, as worked out from the
-  48-bit weights. Of two taps with the same weight the earlier goes first, so a symmetric phase can
-  come out one unit lopsided. If two taps of different sizes have exact remainders that tie, or
-  nearly tie, either may go first.
+  48-bit weights. Of two taps with the same weight the earlier goes first, so without `--symmetric`
+  a phase can come out one unit lopsided. If two taps of different sizes have exact remainders that
+  tie, or nearly tie, either may go first.
 - With one tap, every phase is 16384.
 - A ratio that shrinks doesn't add taps. A large reduction needs a larger `--taps` to filter well.
 - An activation counts as not made only if it was never sent, or got a 4xx other than 408 or 499
@@ -56,5 +69,4 @@ None.
 - Each request has a connection of its own, so the configurator may close one after any answer.
 - No call is retried. Running the command again uploads the table again.
 - Of the 200 characters that are shown of a 4xx's or a 5xx's body, each is a Unicode code point,
-  counted before it's escaped. Bytes that aren't UTF-8 are shown as U+FFFD. None of a body that broke
-  off is shown, and the message says so.
+  counted before it's escaped. Bytes that aren't UTF-8 are shown as U+FFFD.

@@ -151,3 +151,39 @@ fn redistribute(values: [Scaled], total: i128) -> List<i16> {
 
   taps
 }
+
+// Makes the first `span` taps read the same from either end, as their weights do. The phase has to
+// be the one that `quantize` gives for these weights.
+pub fn Phase.evened_out(self, weights: [Weight], span: Size) -> Phase {
+  // Pairs only add up to even numbers, so the taps that are left out have to as well.
+  require span <= @taps.size and @taps[span..].sum() % 2 == 0
+
+  var taps = @taps
+
+  // How many units the taps are short of unity, which is -1, 0 or 1.
+  var spare = 0
+
+  // The center tap has to be even too, so an odd one is rounded the other way.
+  center = span / 2
+  if span % 2 == 1 and taps[center] % 2 != 0 {
+    total = weights.sum(weight => i128(weight))
+    was_rounded_up = taps[center] * total > i128(weights[center]) * unity
+    spare = if was_rounded_up { 1 } else { -1 }
+    taps[center] = i16.of(taps[center] - spare) else panic("a tap of 32767 can't be rounded up")
+  }
+
+  // In a pair that doesn't match, the left tap was rounded up, and the right one down.
+  for left in 0..center {
+    right = span - 1 - left
+    if taps[left] == taps[right] { continue }
+    if spare > 0 {
+      taps[right] = taps[left]
+      spare -= 1
+    } else {
+      taps[left] = taps[right]
+      spare += 1
+    }
+  }
+
+  Phase { taps }
+}

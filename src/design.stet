@@ -76,3 +76,18 @@ pub fn Design.coefficients(self) -> List<Phase> {
 
   phases
 }
+
+pub fn Design.symmetric_coefficients(self) -> List<Phase> {
+  var phases = @coefficients()
+
+  // Phase 0's last tap is on the window's edge, and has no partner.
+  phases[0] = phases[0].evened_out(@weights(0), @taps - 1)
+
+  middle = @phases / 2
+  if @phases % 2 == 0 {
+    phases[middle] = phases[middle].evened_out(@weights(middle), @taps)
+  }
+
+  for at in middle + 1..@phases { phases[at] = phases[@phases - at].reversed() }
+  phases
+}

@@ -152,6 +152,8 @@ fn redistribute(values: [Scaled], total: i128) -> List<i16> {
   taps
 }
 
+pub fn Phase.reversed(self) -> Phase { Phase { taps: @taps.reversed() } }
+
 // Makes the first `span` taps read the same from either end, as their weights do. The phase has to
 // be the one that `quantize` gives for these weights.
 pub fn Phase.evened_out(self, weights: [Weight], span: Size) -> Phase {

@@ -1,5 +1,6 @@
-// polytap --phases N --taps N --window SHAPE [--ratio IN:OUT] [--timeout TIME] [--dry-run]
-// polytap --plan FILE [--activate NAME] [--timeout TIME] [--dry-run]
+// polytap --phases N --taps N --window SHAPE [--ratio IN:OUT] [--symmetric] [--timeout TIME]
+//   [--dry-run]
+// polytap --plan FILE [--activate NAME] [--symmetric] [--timeout TIME] [--dry-run]
 //
 // Generates a polyphase scaler's coefficients, uploads them to the display configurator at
 // CONFIGURATOR_URL, and makes them active.
@@ -30,6 +31,7 @@ data Options {
   ratio: Ratio?,           // input and output sizes, such as 1920:1280, if the scaler shrinks
   plan: cli.File?,         // a set of tables, with NAME PHASES TAPS WINDOW [IN:OUT] on each line
   activate: cli.AnyText?,  // which of the plan's tables to make active, once all are uploaded
+  symmetric: Bool,         // make opposite phases mirror each other exactly, in every table
   timeout: Timeout = 30s,  // how long to wait for each of the configurator's answers
   dry_run: Bool,           // print each table as CSV, and send nothing
 }
@@ -123,11 +125,13 @@ fn read_plan(path: Path) -> List<Entry> {
   plan.parse(contents.utf8_lossy()) catch e { fail BadInput { message: "the plan is wrong: {e}" } }
 }
 
-fn Job.tables(self) -> List<TapTable> { @entries.map(entry => TapTable(entry.design, entry.name)) }
+fn Job.tables(self, symmetric: Bool) -> List<TapTable> {
+  @entries.map(entry => TapTable(entry.design, entry.name, symmetric))
+}
 
-spec fn are_made_from(tables: [TapTable], entries: [Entry]) -> Bool {
+spec fn are_made_from(tables: [TapTable], entries: [Entry], symmetric: Bool) -> Bool {
   tables.size == entries.size and every at, entry in entries {
-    publish.is_same_table(tables[at], TapTable(entry.design, entry.name))
+    publish.is_same_table(tables[at], TapTable(entry.design, entry.name, symmetric))
   }
 }
 
@@ -186,7 +190,9 @@ fn main() -> u8 {
     any cli.read<Options>(_, _, _, _, _) returned asked {
       not asked.dry_run
         and any Options.job(options) returned job {
-          identical(options, asked) and chosen == job.chosen and are_made_from(tables, job.entries)
+          identical(options, asked)
+            and chosen == job.chosen
+            and are_made_from(tables, job.entries, asked.symmetric)
         }
     }
   }
@@ -234,14 +240,14 @@ fn main() -> u8 {
   options = cli.read<Options>("polytap") catch e { return cli.report(e) }
   job = options.job() catch e { return io.report(2, "polytap: {e.message}") }
   if options.dry_run {
-    for table in job.tables() { print_table(table) }
+    for table in job.tables(options.symmetric) { print_table(table) }
     return 0
   }
 
   remote = configurator.from_env(options.timeout) catch e { return io.report(2, "polytap: {e}") }
   with Configurator = remote {
     active = publish(
-      job.tables(),
+      job.tables(options.symmetric),
       job.chosen,
       (table, id) => report_acknowledged(table, id),
     ) catch failure {

@@ -525,3 +525,91 @@ test "two plans at once each make their own table active" {
     }
   })
 }
+
+// ## Symmetric tables
+
+const average = "--phases 3 --taps 3 --window rectangular --ratio 1000000000:1"
+const symmetric_average_csv = "8192,8192,0\n5462,5461,5461\n5461,5461,5462\n"
+
+test "--symmetric leaves a table alone that's symmetric already" {
+  (arguments, stdout) = each(
+    (
+      "--phases 4 --taps 4 --window lanczos",
+      "0,16384,0,0\n-1374,14231,3817,-290\n-1024,9216,9216,-1024\n-290,3817,14231,-1374\n",
+    ),
+    (
+      "--phases 4 --taps 6 --window lanczos --ratio 1920:1280",
+      """
+        -926,3703,10830,3703,-926,0
+        -689,1524,10211,6200,-778,-84
+        -341,0,8533,8533,0,-341
+        -84,-778,6200,10211,1524,-689
+
+        """,
+    ),
+    (
+      "--phases 4 --taps 5 --window hann --ratio 1920:1440",
+      """
+        -456,8648,8648,-456,0
+        -505,5354,11180,402,-47
+        -246,2380,12116,2380,-246
+        -47,402,11180,5354,-505
+
+        """,
+    ),
+  )
+  with_tool(() => {
+    expect run_command("{arguments} --dry-run") == CommandResult { stdout }
+    expect run_command("{arguments} --symmetric --dry-run") == CommandResult { stdout }
+  })
+}
+
+test "of two opposite phases the lower keeps its taps, and only --symmetric changes the other" {
+  with_tool(() => {
+    expect run_command("{average} --symmetric --dry-run")
+      == CommandResult { stdout: symmetric_average_csv }
+    expect run_command("{average} --dry-run")
+      == CommandResult { stdout: "8192,8192,0\n5462,5461,5461\n5462,5461,5461\n" }
+  })
+}
+
+test "--symmetric applies to every table of a plan" {
+  stdout: Text = "# bypass\n16384\n16384\n# linear\n16384,0\n15498,886\n8192,8192\n886,15498\n"
+    + "# average\n4096,4096,4096,4096,0\n3277,3277,3277,3277,3276\n3277,3277,3277,3277,3276\n"
+    + "3276,3277,3277,3277,3277\n3276,3277,3277,3277,3277\n"
+  with_tool(() => {
+    write_file(
+      "tv.plan",
+      "bypass 2 1 hann\nlinear 4 2 hann\naverage 5 5 rectangular 1000000000:1\n",
+    )
+    expect run_command("--symmetric --plan tv.plan --activate linear --dry-run")
+      == CommandResult { stdout }
+  })
+}
+
+test "a symmetric table is uploaded and described as one, alone or in a plan" {
+  with_tool(() => {
+    expect run_command("{average} --symmetric") == CommandResult { stdout: "Table t1 is active.\n" }
+    alone = Peers.tables["t1"]
+    expect alone.csv == symmetric_average_csv and alone.description.contains(`"symmetric":true`)
+
+    contents = "first 1 1 hann\nlast 3 3 rectangular 1000000000:1\n"
+    expect run_plan(contents, "--symmetric --activate last").exit_code == 0
+    expect Peers.tables["t2"].description.contains(`"symmetric":true`)
+    expect Peers.tables["t3"]
+      == Upload { csv: alone.csv, description: `{"name":"last",` + alone.description[1..] }
+    expect Peers.activated == ["t1", "t3"]
+
+    expect run_command(average).exit_code == 0
+    expect not Peers.tables["t4"].description.contains("symmetric")
+  })
+}
+
+test "--symmetric takes no value, and isn't a field of a plan" {
+  (arguments, message) = each(
+    ("{average} --symmetric=true", "--symmetric"),
+    ("{average} --symmetric true", "doesn't take any operands"),
+    ("--plan tv.plan --symmetric", "line 2"),
+  )
+  expect_bad_input("native 4 4 lanczos\nhalf 4 8 lanczos 2:1 symmetric\n", arguments, message)
+}

@@ -42,20 +42,24 @@ pub data Description {
   origin: F64,
   fraction_bits: Int,
   rounding: Text,
-  sha256: Text,  // Of the CSV, in lowercase hex.
+  symmetric: Bool?,  // It's true if symmetry was asked for, and otherwise left out.
+  sha256: Text,      // Of the CSV, in lowercase hex.
 }
 
 pub Description is Json
 
-pub fn TapTable.new(design: Design, name: Str? = none) -> TapTable {
-  claim result.phases == design.coefficients()
+pub fn TapTable.new(design: Design, name: Str? = none, symmetric: Bool = false) -> TapTable {
+  claim result.phases
+    == if symmetric { design.symmetric_coefficients() } else { design.coefficients() }
   claim result.description.window == design.window.name and result.description.ratio == design.ratio
   claim result.description.name == name
+  claim result.description.symmetric == if symmetric { some(true) } else { none }
 
-  // The file's bytes depend on the design alone.
-  claim result.csv == to_csv(design.coefficients())
+  // The file's bytes depend only on the design and on `symmetric`.
+  claim if symmetric { result.csv == to_csv(design.symmetric_coefficients()) }
+  claim if not symmetric { result.csv == to_csv(design.coefficients()) }
 
-  phases = design.coefficients()
+  phases = if symmetric { design.symmetric_coefficients() } else { design.coefficients() }
   csv = to_csv(phases)
   description = Description {
     name,
@@ -67,6 +71,7 @@ pub fn TapTable.new(design: Design, name: Str? = none) -> TapTable {
     origin: design.origin(),
     fraction_bits,
     rounding: "largest remainder",
+    symmetric: if symmetric { true } else { none },
     sha256: codec.hex(sha256.sha256(csv)),
   }
 

@@ -24,3 +24,11 @@ test "a name is added to the description, and changes nothing else" {
   expect json.encode(named.description)
     == `{"name":"uhd",` + json.encode(TapTable(design).description)[1..]
 }
+
+test "the description says that symmetry was asked for, even if no tap changed" {
+  design = Design { phases: 4, taps: 4, window: :lanczos }
+  (plain, symmetric) = (TapTable(design), TapTable(design, symmetric: true))
+  expect symmetric.csv == plain.csv
+  expect json.encode(symmetric.description)
+    == json.encode(plain.description).replace(`"sha256"`, `"symmetric":true,"sha256"`)
+}

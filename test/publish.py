@@ -94,8 +94,9 @@ def run_program(url, arguments, stdout=subprocess.PIPE, **options):
     )
 
 
-def check_publishing(url, phases, taps, ratio, cutoff):
-    run = run_program(url, f"--phases {phases} --taps {taps} --window lanczos --ratio {ratio}")
+def check_publishing(url, phases, taps, ratio, cutoff, symmetric=False):
+    design = f"--phases {phases} --taps {taps} --window lanczos --ratio {ratio}"
+    run = run_program(url, f"{design} --symmetric" if symmetric else design)
     assert (run.returncode, run.stdout, run.stderr) == (0, "Table t1 is active.\n", ""), run
 
     (upload_path, form), activation = requests
@@ -109,6 +110,13 @@ def check_publishing(url, phases, taps, ratio, cutoff):
         assert len(row) == taps and sum(row) == 16384, phase
         exact = exact_lanczos_taps(description, phase)
         assert all(abs(tap - value) < 1 for tap, value in zip(row, exact)), phase
+
+    if symmetric:
+        assert description["symmetric"] is True
+        assert rows[0][:-1] == rows[0][:-1][::-1]
+        assert all(rows[phases - phase] == rows[phase][::-1] for phase in range(1, phases))
+    else:
+        assert "symmetric" not in description
 
 
 def check_lost_activation_is_not_repeated(url):
@@ -198,6 +206,8 @@ base_url = f"{origin}/v1"
 check_publishing(base_url, 64, 8, "1080:720", 2 / 3)
 check_publishing(base_url, 33, 5, "720:1080", 1)
 check_publishing(base_url, 4096, 256, "3840:960", 0.25)
+check_publishing(base_url, 33, 5, "720:1080", 1, symmetric=True)
+check_publishing(base_url, 4096, 256, "3840:960", 0.25, symmetric=True)
 check_lost_activation_is_not_repeated(f"{origin}/hangs-up")
 check_server_may_close_after_an_answer(f"{origin}/one-request")
 check_unfinished_upload_is_not_made_active(f"{origin}/stops-reading")

@@ -8,7 +8,7 @@ import cli
 import io
 import system { unquoted_line }
 import ./configurator { HttpConfigurator }
-import ./design { Count, Design, Ratio }
+import ./design { Count, Design, Ratio, is_symmetric }
 import ./plan { Entry }
 import ./publish { Configurator, Failure, TableId, publish }
 import ./tap_table { TapTable }
@@ -194,6 +194,21 @@ fn main() -> u8 {
             and chosen == job.chosen
             and are_made_from(tables, job.entries, asked.symmetric)
         }
+    }
+  }
+
+  // With --symmetric, no lopsided table is printed or uploaded.
+  claim before print_table(table) {
+    any cli.read<Options>(_, _, _, _, _) returned asked {
+      if asked.symmetric { is_symmetric(table.phases) }
+    }
+  }
+
+  claim before publish(tables, _, _) {
+    any cli.read<Options>(_, _, _, _, _) returned asked {
+      if asked.symmetric {
+        every table in tables { is_symmetric(table.phases) }
+      }
     }
   }
 

@@ -22,7 +22,7 @@ spec fn is_representable(weights: [Weight]) -> Bool {
 }
 
 // How far a tap is above its scaled value, multiplied by the sum of the weights.
-spec fn error_of(taps: [i16], weights: [Weight], at: Int) -> Int {
+pub spec fn error_of(taps: [i16], weights: [Weight], at: Int) -> Int {
   taps[at] * weights.sum() - weights[at] * 16384
 }
 
@@ -152,13 +152,36 @@ fn redistribute(values: [Scaled], total: i128) -> List<i16> {
   taps
 }
 
-pub fn Phase.reversed(self) -> Phase { Phase { taps: @taps.reversed() } }
+pub fn Phase.reversed(self) -> Phase {
+  claim result.taps == @taps.reversed()
 
-// Makes the first `span` taps read the same from either end, as their weights do. The phase has to
-// be the one that `quantize` gives for these weights.
+  Phase { taps: @taps.reversed() }
+}
+
+// Whether the first `span` items read the same from either end.
+pub spec fn is_palindrome<T: Exact + Equal>(items: [T], span: Int) -> Bool {
+  0 <= span <= items.size and every i in 0..span { items[i] == items[span - 1 - i] }
+}
+
+// Whether each tap is its scaled value rounded down, or one more.
+pub spec fn is_rounded_from(taps: [i16], weights: [Weight]) -> Bool {
+  taps.size == weights.size
+    and every i in 0..weights.size { -weights.sum() < error_of(taps, weights, i) <= weights.sum() }
+}
+
+// Makes the first `span` taps read the same from either end, as their weights do.
 pub fn Phase.evened_out(self, weights: [Weight], span: Size) -> Phase {
+  proved require quantize(weights) == self and is_palindrome(weights, span)
+
   // Pairs only add up to even numbers, so the taps that are left out have to as well.
   require span <= @taps.size and @taps[span..].sum() % 2 == 0
+  claim is_palindrome(result.taps, span) and is_rounded_from(result.taps, weights)
+  claim if is_palindrome(@taps, span) { result == self }
+
+  // Only a center tap can be a whole unit from its scaled value.
+  claim every i in 0..weights.size {
+    error_of(result.taps, weights, i) < weights.sum() or 2 * i + 1 == span
+  }
 
   var taps = @taps
 
@@ -167,6 +190,7 @@ pub fn Phase.evened_out(self, weights: [Weight], span: Size) -> Phase {
 
   // The center tap has to be even too, so an odd one is rounded the other way.
   center = span / 2
+  prove every left in 0..center { 0 <= @taps[left] - @taps[span - 1 - left] <= 1 }
   if span % 2 == 1 and taps[center] % 2 != 0 {
     total = weights.sum(weight => i128(weight))
     was_rounded_up = taps[center] * total > i128(weights[center]) * unity
@@ -174,8 +198,18 @@ pub fn Phase.evened_out(self, weights: [Weight], span: Size) -> Phase {
     taps[center] = i16.of(taps[center] - spare) else panic("a tap of 32767 can't be rounded up")
   }
 
+  spec centered = taps
+  proof if is_palindrome(@taps, span) { palindrome_sum(@taps, span) }
+
   // In a pair that doesn't match, the left tap was rounded up, and the right one down.
   for left in 0..center {
+    invariant taps.size == @taps.size and taps.sum() + spare == 16384
+    invariant -1 <= spare <= 1
+    invariant every i in 0..left { taps[i] == taps[span - 1 - i] }
+    invariant every i in 0..left { taps[i] == @taps[i] or taps[i] == @taps[span - 1 - i] }
+    invariant every i in left..span - left { taps[i] == centered[i] }
+    invariant taps[span..] == @taps[span..]
+
     right = span - 1 - left
     if taps[left] == taps[right] { continue }
     if spare > 0 {
@@ -187,5 +221,22 @@ pub fn Phase.evened_out(self, weights: [Weight], span: Size) -> Phase {
     }
   }
 
+  proof palindrome_sum(taps, span)
   Phase { taps }
+}
+
+// A palindrome's sum is odd only if it has an odd center.
+proof fn palindrome_sum(taps: [i16], span: Int) {
+  require is_palindrome(taps, span)
+  claim taps.sum()
+    == 2 * taps[..span / 2].sum()
+      + (if span % 2 == 1 { taps[span / 2] } else { 0 })
+      + taps[span..].sum()
+
+  prove taps[span - span / 2..span] == taps[..span / 2].reversed()
+}
+
+pub proof fn mirrored_rounding(taps: [i16], weights: [Weight]) {
+  require is_rounded_from(taps, weights)
+  claim is_rounded_from(taps.reversed(), weights.reversed())
 }

@@ -3,7 +3,7 @@
 import codec
 import json { Json }
 import sha256
-import ./design { Design, Ratio }
+import ./design { Design, Ratio, is_symmetric }
 import ./quantize { Phase, fraction_bits }
 
 pub type TapTable {
@@ -17,6 +17,7 @@ pub type TapTable {
   claim @description.sha256 == codec.hex_of(sha256.sha256_of(@csv))
   claim @description.phases == @phases.size and @description.fraction_bits == 14
   claim every phase in @phases { phase.taps.size == @description.taps }
+  claim if @description.symmetric is not none { is_symmetric(@phases) }
 
 // Whether the file reads back as a line for each phase, each ended by a newline.
 pub spec fn holds_phases(csv: [u8], phases: [Phase]) -> Bool {

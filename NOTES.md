@@ -53,7 +53,9 @@ None.
 - Of two opposite phases, the lower-numbered one keeps its taps. Phase 0 and the middle phase keep
   theirs if they already read the same from either end.
 - Rules 1 to 3 still hold. A center tap has to be even for its phase to sum to 16384, so one whose
-  exact value is an odd whole number goes up by one. No other tap is ever a whole unit off.
+  exact value is an odd whole number goes up by one. No other tap is ever a whole unit off. That
+  value is worked out from the 48-bit weights, so a center that's all but exactly odd may go either
+  way. With 32,768 Hann taps and a vast reduction, a center of 1 becomes 0 or 2.
 - The description has `"symmetric": true` even if no tap changed, and its `rounding` is still
   `largest remainder`.
 

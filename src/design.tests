@@ -207,6 +207,13 @@ test "a lopsided middle phase is evened out" {
   expect symmetric_rows(design)[1] == [5461, 5462, 5461]
 }
 
+test "the weights' rounding settles a center tap that's all but exactly odd" {
+  // The center is within 1e-10 of 1 at either ratio, and has to be even.
+  (input, center) = each((1_000_000_000, 2), (1_000_000_000_000, 0))
+  design = Design { phases: 1, taps: 32768, window: :hann, ratio: Ratio { input } }
+  expect rows(design)[0][16383] == 1 and symmetric_rows(design)[0][16383] == center
+}
+
 // ## Every tap fits in 16 bits
 
 type Many = Count where it <= 4096

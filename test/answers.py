@@ -1,0 +1,93 @@
+#!/usr/bin/env python3
+"""Gives the built program, $PROGRAM, answers that end in different ways, over HTTP and HTTPS.
+
+The server writes each answer byte for byte, since an HTTP library would choose the ending itself.
+"""
+import contextlib
+import hashlib
+import json
+import os
+import socketserver
+import ssl
+import subprocess
+import threading
+
+CSV = b"0,16384,0,0\n-1374,14231,3817,-290\n-1024,9216,9216,-1024\n-290,3817,14231,-1374\n"
+RECEIPT = json.dumps({"id": "t1", "sha256": hashlib.sha256(CSV).hexdigest()}).encode()
+ACTIVE = "Table t1 is active.\n"
+
+# Each way to connect, and to close once the answer is written.
+TRANSPORTS = ["http", "https with close_notify", "https without close_notify"]
+
+
+def until_closed(status, body):
+    return b"HTTP/1.1 %d X\r\n\r\n%s" % (status, body)
+
+
+def with_length(status, body):
+    return b"HTTP/1.1 %d X\r\ncontent-length: %d\r\n\r\n%s" % (status, len(body), body)
+
+
+class Configurator(socketserver.BaseRequestHandler):
+    def handle(self):
+        connection, transport = self.request, self.server.transport
+        if transport != "http":
+            connection = tls.wrap_socket(connection, server_side=True)
+
+        with connection:
+            method = self.read_request(connection)
+            self.server.methods.append(method)
+            connection.sendall(self.server.answers[method])
+            if transport == "https with close_notify":
+                with contextlib.suppress(OSError):  # The program needn't send one back.
+                    connection.unwrap()
+
+    def read_request(self, connection):
+        with connection.makefile("rb") as request:
+            method = request.readline().split()[0].decode()
+            headers = dict(line.lower().split(b":", 1) for line in iter(request.readline, b"\r\n"))
+            request.read(int(headers[b"content-length"]))
+        return method
+
+
+def publish(transport, upload=with_length(201, RECEIPT), activation=with_length(200, b"{}")):
+    """Returns the run, and the methods of the requests that it made."""
+    server.transport, server.methods = transport, []
+    server.answers = {"POST": upload, "PUT": activation}
+    url = f"{transport.split()[0]}://127.0.0.1:{server.server_address[1]}"
+    run = subprocess.run(
+        [os.environ["PROGRAM"], *"--phases 4 --taps 4 --window lanczos".split()],
+        env={"CONFIGURATOR_URL": url, "SSL_CERT_FILE": os.path.abspath("certificate.pem")},
+        capture_output=True,
+        text=True,
+        timeout=120,
+    )
+    return run, server.methods
+
+
+def check_closing_ends_an_answer(transport):
+    run, methods = publish(transport, until_closed(201, RECEIPT), until_closed(200, b"{}"))
+    assert (run.returncode, run.stdout, run.stderr) == (0, ACTIVE, ""), (transport, run)
+    assert methods == ["POST", "PUT"]
+
+    run, _ = publish(transport, upload=until_closed(409, b"locked"))
+    assert run.returncode == 1 and run.stderr.endswith("said: locked\n"), (transport, run)
+
+    run, _ = publish(transport, activation=until_closed(409, b"locked"))
+    assert run.returncode == 3 and run.stderr.endswith("said: locked\n"), (transport, run)
+
+
+subprocess.run(
+    "openssl req -x509 -newkey ec -pkeyopt ec_paramgen_curve:prime256v1 -nodes -subj /CN=test"
+    " -addext subjectAltName=IP:127.0.0.1 -addext basicConstraints=critical,CA:FALSE"
+    " -keyout key.pem -out certificate.pem".split(),
+    capture_output=True,
+    check=True,
+)
+tls = ssl.SSLContext(ssl.PROTOCOL_TLS_SERVER)
+tls.load_cert_chain("certificate.pem", "key.pem")
+server = socketserver.TCPServer(("127.0.0.1", 0), Configurator)
+threading.Thread(target=server.serve_forever, daemon=True).start()
+
+for transport in TRANSPORTS:
+    check_closing_ends_an_answer(transport)

@@ -28,6 +28,11 @@ def with_length(status, body):
     return b"HTTP/1.1 %d X\r\ncontent-length: %d\r\n\r\n%s" % (status, len(body), body)
 
 
+def in_chunks(status, body):
+    head = b"HTTP/1.1 %d X\r\ntransfer-encoding: chunked\r\n\r\n" % status
+    return head + b"%x\r\n%s\r\n0\r\n\r\n" % (len(body), body)
+
+
 class Configurator(socketserver.BaseRequestHandler):
     def handle(self):
         connection, transport = self.request, self.server.transport
@@ -65,16 +70,35 @@ def publish(transport, upload=with_length(201, RECEIPT), activation=with_length(
     return run, server.methods
 
 
-def check_closing_ends_an_answer(transport):
-    run, methods = publish(transport, until_closed(201, RECEIPT), until_closed(200, b"{}"))
-    assert (run.returncode, run.stdout, run.stderr) == (0, ACTIVE, ""), (transport, run)
-    assert methods == ["POST", "PUT"]
+def check_whole_answers_count(transport, framing):
+    for status in 200, 201:
+        run, methods = publish(transport, framing(status, RECEIPT), framing(status, b"{}"))
+        assert (run.returncode, run.stdout, run.stderr) == (0, ACTIVE, ""), (transport, run)
+        assert methods == ["POST", "PUT"]
 
-    run, _ = publish(transport, upload=until_closed(409, b"locked"))
-    assert run.returncode == 1 and run.stderr.endswith("said: locked\n"), (transport, run)
+    for status, activation_code in (409, 3), (503, 4):
+        run, _ = publish(transport, upload=framing(status, b"locked"))
+        assert run.returncode == 1 and run.stderr.endswith("said: locked\n"), (transport, run)
 
-    run, _ = publish(transport, activation=until_closed(409, b"locked"))
-    assert run.returncode == 3 and run.stderr.endswith("said: locked\n"), (transport, run)
+        run, _ = publish(transport, activation=framing(status, b"locked"))
+        assert run.returncode == activation_code, (transport, run)
+        assert run.stderr.endswith("said: locked\n"), (transport, run)
+
+
+def check_partial_receipts_do_not(transport, framing):
+    answer = framing(201, RECEIPT)
+    partial = [answer[:size] for size in range(len(answer))]
+    if framing is with_length:
+        partial.append(framing(201, RECEIPT + b"\n")[:-1])  # Only its length shows that it's cut.
+
+    for upload in partial:
+        run, methods = publish(transport, upload)
+        assert (run.returncode, run.stdout, methods) == (1, "", ["POST"]), (transport, upload, run)
+
+
+def check_partial_refusal_is_not_shown(transport):
+    run, _ = publish(transport, upload=with_length(409, b"locked")[:-1])
+    assert run.returncode == 1 and run.stderr.endswith("Its body broke off\n"), (transport, run)
 
 
 subprocess.run(
@@ -90,4 +114,7 @@ server = socketserver.TCPServer(("127.0.0.1", 0), Configurator)
 threading.Thread(target=server.serve_forever, daemon=True).start()
 
 for transport in TRANSPORTS:
-    check_closing_ends_an_answer(transport)
+    check_partial_refusal_is_not_shown(transport)
+    for framing in with_length, in_chunks, until_closed:
+        check_partial_receipts_do_not(transport, framing)
+        check_whole_answers_count(transport, framing)

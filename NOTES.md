@@ -21,6 +21,8 @@ None.
    is phase p backwards, and phase 0 without its last tap reads the same from either end.
 10. Without `--symmetric`, every file and description is, byte for byte, what it was before that
     option existed.
+11. A whole, correct receipt is accepted over HTTPS just as over plain HTTP, and a partial one never
+    is.
 
 ## Other rules
 ### Decided by the owner
@@ -37,6 +39,8 @@ None.
 - Only memory limits a table's size. One that doesn't fit ends the program before anything is sent.
 - A signal such as Ctrl-C ends the run with no message, though a table may be active by then.
 - When a refusal's body breaks off, it's enough to say so. None of it is shown.
+- An answer that gives no length ends when its connection closes, with or without TLS's
+  close_notify. A refusal's text is then shown as far as it came.
 
 ### Plans
 - Only spaces and tabs separate a line's fields, and only LF or CRLF ends a line. A byte order mark

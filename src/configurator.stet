@@ -37,11 +37,12 @@ pub HttpConfigurator is Configurator {
         }
     }
 
-    // A receipt is what the body of a 200 or a 201 says, in answer to the whole form.
+    // A receipt is what the whole body of a 200 or a 201 says, in answer to the whole form.
     claim if result is :stored(receipt) {
       any web.Http.send(_, _, _) returned :ok(:response(response)) {
         response.status is 200 | 201
           and not response.upload_incomplete
+          and not response.truncated
           and json.means(response.body.strip_prefix("\u{feff}") else response.body, receipt)
       }
     }
@@ -128,9 +129,10 @@ spec fn are_parts_of(parts: [multipart.Part], table: TapTable) -> Bool {
 }
 
 // Without `truncate_body`, the client drops all of a body that's too long, and its start may be a
-// refusal's explanation.
+// refusal's explanation. `allow_close_delimited` lets an answer end with its connection over HTTPS,
+// as it may over plain HTTP. That can't pass off part of a receipt, which wouldn't be whole JSON.
 fn write_request(method: Str, take body: web.Body) -> web.Request {
-  web.Request { method, body, effect: :once, truncate_body: true }
+  web.Request { method, body, effect: :once, truncate_body: true, allow_close_delimited: true }
 }
 
 fn upload_form(table: TapTable) -> multipart.EncodedForm {

@@ -613,3 +613,51 @@ test "--symmetric takes no value, and isn't a field of a plan" {
   )
   expect_bad_input("native 4 4 lanczos\nhalf 4 8 lanczos 2:1 symmetric\n", arguments, message)
 }
+
+// ## Repeated options
+
+test "an option that takes a value is refused if it's given twice, even with the same value" {
+  (others, option, first, different) = each(
+    ("--taps 4 --window hann", "--phases", "2", "3"),
+    ("--phases 2 --window hann", "--taps", "4", "6"),
+    ("--phases 2 --taps 4", "--window", "hann", "lanczos"),
+    ("--phases 4 --taps 4 --window lanczos", "--ratio", "3:2", "2:1"),
+    (lanczos2, "--timeout", "30s", "1s"),
+    ("", "--plan", "tv.plan", "other.plan"),
+    ("--plan tv.plan", "--activate", "sd", "hd"),
+  )
+  again = "{option}{each(" ", "=")}{each(first, different)}"
+  expect_bad_input(
+    "sd 4 4 hann\nhd 4 6 lanczos 3:2\n",
+    "{option} {first} {others} {again}",
+    "{option} was given twice",
+  )
+}
+
+test "a second plan doesn't replace the first" {
+  with_tool(() => {
+    write_file("a.plan", "sd 4 4 hann\n")
+    write_file("b.plan", "hd 4 6 lanczos 3:2\n")
+    run = run_command("--plan a.plan --plan b.plan {each("", "--dry-run")}")
+    expect run.exit_code == 2 and run.stdout == "" and run.stderr.contains("--plan")
+    expect Peers.tables.is_empty()
+  })
+}
+
+test "a flag may be repeated" {
+  flags = "--symmetric --dry-run"
+  stdout = "0,16384,0,0\n-1374,14231,3817,-290\n-1024,9216,9216,-1024\n-290,3817,14231,-1374\n"
+  with_tool(() => {
+    expect run_command("{flags} --phases 4 --taps 4 --window lanczos {flags}")
+      == CommandResult { stdout }
+    expect run_command("{flags} {average} {flags}").stdout == symmetric_average_csv
+  })
+}
+
+test "a name that's spelled like an option doesn't repeat it" {
+  contents = "# Main scaler\r\n--plan 2 2 hann # an odd name\r\nhd 2 4 hamming 1920:1280 # last"
+  stdout = "# --plan\n16384,0\n8192,8192\n# hd\n2529,11326,2529,0\n0,8192,8192,0\n"
+  with_tool(() => {
+    expect run_plan(contents, "--activate --plan --dry-run") == CommandResult { stdout }
+  })
+}

@@ -23,6 +23,7 @@ None.
     option existed.
 11. A whole, correct receipt is accepted over HTTPS just as over plain HTTP, and a partial one never
     is.
+12. No option's value is silently replaced.
 
 ## Other rules
 ### Decided by the owner

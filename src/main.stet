@@ -252,7 +252,7 @@ fn main() -> u8 {
   // A run that publishes has no buffered print to lose.
   claim publish never called or (cli.report never called and print_table never called)
 
-  options = cli.read<Options>("polytap") catch e { return cli.report(e) }
+  options = cli.read<Options>("polytap", reject_repeats: true) catch e { return cli.report(e) }
   job = options.job() catch e { return io.report(2, "polytap: {e.message}") }
   if options.dry_run {
     for table in job.tables(options.symmetric) { print_table(table) }

@@ -328,6 +328,18 @@ test "a wrong plan is refused at its first wrong line" {
   expect_bad_input(contents, "--plan tv.plan", message)
 }
 
+test "a carriage return can't hide a table in a comment, and an earlier mistake comes first" {
+  (contents, message) = each(
+    ("sd 4 4 hann # first\rhd 4 6 lanczos 3:2\r", "line 1: a carriage return"),
+    (
+      "sd 4 4 hann\r\n\r\n# Broadcast\rhd 4 6 lanczos 3:2\r\nuhd 4 0 hann\r\n",
+      "line 3: a carriage return",
+    ),
+    ("sd 4 4 hann\nhd 4 6 kaiser 3:2\n# Film\ruhd 4 8 hann 2:1\n", "line 2: WINDOW"),
+  )
+  expect_bad_input(contents, "--plan tv.plan", message)
+}
+
 test "a plan is refused with a table's own options, or a name that it doesn't have" {
   (arguments, message) = each(
     ("--plan tv.plan --phases 4", "--phases"),

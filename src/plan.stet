@@ -37,6 +37,9 @@ pub fn parse(text: Str) -> List<Entry> {
     }
   }
 
+  // No comment hides a table: wherever an editor may end a line, there's an LF that ends it here.
+  claim if succeeds { has_no_lone_cr(text) }
+
   var entries = List<Entry>(), names = Set<Text>()
   for at, line in text.lines() {
     invariant entries == text.lines()[..at].filter_map(entry_on)
@@ -61,6 +64,12 @@ pub fn parse(text: Str) -> List<Entry> {
 
   if entries.is_empty() { fail Problem.no_tables }
   entries
+}
+
+spec fn has_no_lone_cr(text: [u8]) -> Bool {
+  every at, byte in text {
+    if byte == '\r' { text.get(at + 1) == '\n' }
+  }
 }
 
 spec fn entry_on(line: Str) -> Entry? {

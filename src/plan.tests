@@ -83,3 +83,29 @@ test "a plan reads back as it was written, up to its first repeated name" (lines
     expect parse(plan) == entries
   }
 }
+
+type Piece = table | comment | space | lf | cr
+
+// Editors end a line at LF, at CRLF and at a lone CR. A table is on one if it begins with its name.
+fn names_an_editor_shows(plan: Str) -> List<Text> {
+  plan.replace("\r", "\n").split('\n').filter_map(line => {
+    word = try line.words().first()
+    if word.starts_with("t") { "{word}" } else { none }
+  })
+}
+
+test "a plan that's accepted has every table that an editor shows" (pieces: List<Piece>) {
+  var plan = "t 1 1 hann\n"
+  for at, piece in pieces {
+    plan.add(match piece {
+      :table => "t{at} 2 4 hann"
+      :comment => "#"
+      :space => " "
+      :lf => "\n"
+      :cr => "\r"
+    })
+
+    entries = parse(plan) catch _ { continue }
+    expect entries.filter_map(entry => entry.name) == names_an_editor_shows(plan)
+  }
+}

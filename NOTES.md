@@ -1,7 +1,9 @@
 # Notes
 
 ## Open questions
-None.
+- Should a comment be refused if it has one of Unicode's rarer line breaks (U+000B, U+000C, U+0085,
+  U+2028 or U+2029)? An editor that breaks the line there could show a table that's really part of
+  the comment, against rule 12. Only CR was decided, so they're still ordinary text in a comment.
 
 ## Rules that must always hold
 1. A flat color stays flat: each phase's taps sum to exactly 16384.
@@ -23,7 +25,7 @@ None.
     option existed.
 11. A whole, correct receipt is accepted over HTTPS just as over plain HTTP, and a partial one never
     is.
-12. No option's value is silently replaced.
+12. No table of my plan is silently left out, and no option's value is silently replaced.
 
 ## Other rules
 ### Decided by the owner
@@ -46,6 +48,7 @@ None.
 ### Plans
 - Only spaces and tabs separate a line's fields, and only LF or CRLF ends a line. A byte order mark
   at the start is skipped, and a comment needn't be UTF-8.
+- If a line has a lone CR and another mistake, the CR is what's reported.
 - A name may begin with `-`, so `--activate` takes the next argument, whatever it is.
 - The command line and the whole plan are checked before `CONFIGURATOR_URL`, which a dry run doesn't
   need.

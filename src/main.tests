@@ -298,6 +298,9 @@ test "bytes that aren't UTF-8 only matter outside a comment" {
   with_tool(() => {
     expect run_plan(concat(["a 1 1 hann # caf", [0xe9]]), "--dry-run").stdout == "# a\n16384\n"
     expect run_plan(concat(["\ncaf", [0xe9], " 1 1 hann"]), "--dry-run").stderr.contains("line 2:")
+
+    // Half of a character doesn't swallow the CR after it.
+    expect run_plan(concat(["a 1 1 hann #", [0xe2], "\rb 1 1 hann"]), "--dry-run").exit_code == 2
   })
 }
 

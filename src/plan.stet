@@ -10,6 +10,7 @@ pub data Entry { name: Text?, design: Design }
 
 // Each Text is the field as it was written.
 pub type Mistake =
+  | lone_cr
   | field_count(Size)
   | name(Text)
   | phases(Text)
@@ -53,7 +54,10 @@ pub fn parse(text: Str) -> List<Entry> {
         and every earlier in 0..done { entries[earlier].name != entry.name }
     }
 
+    invariant every done in text.lines()[..at] { not done.has('\r') }
+
     number = at + 1
+    if line.has('\r') { fail Problem.wrong_line(number, :lone_cr) }  // A CRLF's is gone already.
     fields = fields_of(line)
     name = fields.first() else continue
     entry = parse_entry(fields) catch mistake { fail Problem.wrong_line(number, mistake) }
@@ -63,6 +67,7 @@ pub fn parse(text: Str) -> List<Entry> {
   }
 
   if entries.is_empty() { fail Problem.no_tables }
+  proof lone_cr_stays_in_its_line(text)
   entries
 }
 
@@ -70,6 +75,14 @@ spec fn has_no_lone_cr(text: [u8]) -> Bool {
   every at, byte in text {
     if byte == '\r' { text.get(at + 1) == '\n' }
   }
+}
+
+proof fn lone_cr_stays_in_its_line(text: [u8]) {
+  decreases text.size
+  claim has_no_lone_cr(text) or any line in text.lines() { line.has('\r') }
+
+  end = text.find_or_end('\n')
+  if end < text.size { lone_cr_stays_in_its_line(text[end + 1..]) }
 }
 
 spec fn entry_on(line: Str) -> Entry? {
@@ -118,6 +131,7 @@ pub Problem is Shown {
 pub Mistake is Shown {
   fn text(self) -> LogLine {
     match self {
+      :lone_cr => "a carriage return (CR) must be directly followed by a line feed (LF)"
       :field_count(count) => "expected NAME PHASES TAPS WINDOW and perhaps IN:OUT, but found {count.with_noun("field", "fields")}"
       :name(name) => "the name {name} may have only ASCII letters, digits, -, _ and ."
       :phases(field) => "PHASES must be an integer of at least 1, not {field}"

@@ -15,7 +15,7 @@ test "a wrong line is reported with its number, and with what's wrong" {
     ("b 2 4 hann 2:1 sharp", :field_count(6)),
     ("b\u{c}2 4 hann", :field_count(3)),
     ("b\u{a0}2 4 hann", :field_count(3)),
-    ("b 2 4 hann\rc 2 4 hann", :field_count(7)),
+    ("b 2 4 hann\rc 2 4 hann", :lone_cr),
     ("b/c 2 4 hann", :name("b/c")),
     ("é 2 4 hann", :name("é")),
     ("b 0 4 hann", :phases("0")),
@@ -29,6 +29,22 @@ test "a wrong line is reported with its number, and with what's wrong" {
   )
   plan = "# Main\r\na 2 4 hann\n\n{line}\nalso wrong\n"
   expect parse(plan) fails :wrong_line(4, found) and found == mistake
+}
+
+test "a lone CR makes its line wrong wherever it stands, and lines are counted by LF" {
+  plan = "\u{feff}# Main\r\na 2 4 hann # first\n\r\n \nb 2 4 hann #"
+  for at in 3..=plan.size {
+    (start, rest) = (plan[..at], plan[at..])
+    edited = "{start}\r{rest}"
+    if rest.starts_with("\n") and not start.ends_with("\r") {
+      expect parse(edited) == parse(plan)
+    } else {
+      expect parse(edited) fails :wrong_line(number, :lone_cr) and number == start.count("\n") + 1
+    }
+  }
+
+  expect parse("{plan}\n\r") fails :wrong_line(6, :lone_cr)
+  expect parse("\r") fails :wrong_line(1, :lone_cr)
 }
 
 test "a plan needs a table" {

@@ -168,6 +168,15 @@ test "--timeout gives a slow configurator longer" {
   })
 }
 
+test "a timeout is reported in one line, with no limit but mine" {
+  with_tool(() => {
+    set_peer("configurator", :slow(2s))
+    stderr: Text = "polytap: the upload wasn't acknowledged, so nothing was made active: "
+      + "no response arrived in time\n"
+    expect run_command("{lanczos2} --timeout 1s") == CommandResult { exit_code: 1, stderr }
+  })
+}
+
 test "a refused activation names the table that was left inactive" {
   with_tool(() => {
     refusal = Behavior { path: "/active-table", response: :status(each(403, 404, 409)) }

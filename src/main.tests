@@ -157,7 +157,8 @@ test "an answer that isn't this table's receipt isn't an acknowledgment" {
 test "a configurator that's down is reported" {
   with_tool(() => {
     set_peer("configurator", :down)
-    expect run_command(lanczos2).exit_code == 1
+    run = run_command(lanczos2)
+    expect run.exit_code == 1 and run.stderr.contains("connection refused")
   })
 }
 
@@ -174,6 +175,33 @@ test "a timeout is reported in one line, with no limit but mine" {
     stderr: Text = "polytap: the upload wasn't acknowledged, so nothing was made active: "
       + "no response arrived in time\n"
     expect run_command("{lanczos2} --timeout 1s") == CommandResult { exit_code: 1, stderr }
+  })
+}
+
+// Standard error has nothing after a success. After a failure, it has one line that's the program's
+// own, where the only numbers are an id and a status.
+fn expect_only_own_message(run: CommandResult) {
+  if run.exit_code == 0 {
+    expect run.stderr == ""
+    return
+  }
+
+  expect run.stderr.lines() is [line] and line.starts_with("polytap: ")
+  expect run.stderr.words().all(word => {
+    word == "t1"
+      or word.trim_chars(".").to_int() is some(200..=599)
+      or not word.bytes.any(byte => byte.is_digit())
+  })
+}
+
+test "wherever either request fails or stalls, the message is the program's own and names no limit" {
+  path = each("/tables", "/active-table")
+  response: PeerResponse =
+    each(:ok, :stall, :drop, :down, :status(200), :status(202), :status(409), :status(503))
+  (delay, send_duration) = each((0s, 0s), (2s, 0s), (0s, 2s))
+  with_tool(() => {
+    set_peer_behavior("configurator", Behavior { path, response, delay, send_duration })
+    expect_only_own_message(run_command("{lanczos2} --timeout 1s"))
   })
 }
 

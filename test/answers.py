@@ -37,7 +37,10 @@ class Configurator(socketserver.BaseRequestHandler):
     def handle(self):
         connection, transport = self.request, self.server.transport
         if transport != "http":
-            connection = tls.wrap_socket(connection, server_side=True)
+            try:
+                connection = tls.wrap_socket(connection, server_side=True)
+            except OSError:  # The program didn't trust the certificate.
+                return
 
         with connection:
             method = self.read_request(connection)
@@ -55,14 +58,19 @@ class Configurator(socketserver.BaseRequestHandler):
         return method
 
 
-def publish(transport, upload=with_length(201, RECEIPT), activation=with_length(200, b"{}")):
+def publish(
+    transport,
+    upload=with_length(201, RECEIPT),
+    activation=with_length(200, b"{}"),
+    roots="certificate.pem",
+):
     """Returns the run, and the methods of the requests that it made."""
     server.transport, server.methods = transport, []
     server.answers = {"POST": upload, "PUT": activation}
     url = f"{transport.split()[0]}://127.0.0.1:{server.server_address[1]}"
     run = subprocess.run(
         [os.environ["PROGRAM"], *"--phases 4 --taps 4 --window lanczos".split()],
-        env={"CONFIGURATOR_URL": url, "SSL_CERT_FILE": os.path.abspath("certificate.pem")},
+        env={"CONFIGURATOR_URL": url, "SSL_CERT_FILE": os.path.abspath(roots)},
         capture_output=True,
         text=True,
         timeout=120,
@@ -94,6 +102,7 @@ def check_partial_receipts_do_not(transport, framing):
     for upload in partial:
         run, methods = publish(transport, upload)
         assert (run.returncode, run.stdout, methods) == (1, "", ["POST"]), (transport, upload, run)
+        assert run.stderr.startswith("polytap: ") and run.stderr.count("\n") == 1, (transport, run)
 
 
 def check_partial_refusal_is_not_shown(transport):
@@ -101,19 +110,37 @@ def check_partial_refusal_is_not_shown(transport):
     assert run.returncode == 1 and run.stderr.endswith("Its body broke off\n"), (transport, run)
 
 
-subprocess.run(
-    "openssl req -x509 -newkey ec -pkeyopt ec_paramgen_curve:prime256v1 -nodes -subj /CN=test"
-    " -addext subjectAltName=IP:127.0.0.1 -addext basicConstraints=critical,CA:FALSE"
-    " -keyout key.pem -out certificate.pem".split(),
-    capture_output=True,
-    check=True,
-)
+def check_confirmation_is_quiet_whatever_its_body(transport):
+    run, _ = publish(transport, activation=with_length(200, b"{}")[:-1])
+    assert (run.returncode, run.stdout, run.stderr) == (0, ACTIVE, ""), (transport, run)
+
+
+def check_untrusted_certificate_is_the_reason():
+    make_certificate("other.pem", "other-key.pem")
+    run, methods = publish("https with close_notify", roots="other.pem")
+    assert (run.returncode, methods) == (1, []) and "client:" not in run.stderr, run
+    message = run.stderr.splitlines()[-1]
+    assert message.startswith("polytap: ") and "certificate isn't trusted" in message, run
+
+
+def make_certificate(certificate, key):
+    command = (
+        "openssl req -x509 -newkey ec -pkeyopt ec_paramgen_curve:prime256v1 -nodes -subj /CN=test"
+        " -addext subjectAltName=IP:127.0.0.1 -addext basicConstraints=critical,CA:FALSE"
+        f" -out {certificate} -keyout {key}"
+    )
+    subprocess.run(command.split(), capture_output=True, check=True)
+
+
+make_certificate("certificate.pem", "key.pem")
 tls = ssl.SSLContext(ssl.PROTOCOL_TLS_SERVER)
 tls.load_cert_chain("certificate.pem", "key.pem")
 server = socketserver.TCPServer(("127.0.0.1", 0), Configurator)
 threading.Thread(target=server.serve_forever, daemon=True).start()
 
+check_untrusted_certificate_is_the_reason()
 for transport in TRANSPORTS:
+    check_confirmation_is_quiet_whatever_its_body(transport)
     check_partial_refusal_is_not_shown(transport)
     for framing in with_length, in_chunks, until_closed:
         check_partial_receipts_do_not(transport, framing)

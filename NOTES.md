@@ -77,6 +77,8 @@
 - An activation counts as not made only if it was never sent, or got a 4xx other than 408 or 499
   that doesn't say the work was done. Any 5xx leaves it in doubt, even one with Retry-After.
 - Each request has a connection of its own, so the configurator may close one after any answer.
+- A failed request's `polytap:` line says why, and the HTTP library's `client:` lines aren't shown.
+  After a failed TLS handshake or name lookup, Stet's runtime may put a line of detail before it.
 - No call is retried. Running the command again uploads the table again.
 - Of the 200 characters that are shown of a 4xx's or a 5xx's body, each is a Unicode code point,
   counted before it's escaped. Bytes that aren't UTF-8 are shown as U+FFFD.

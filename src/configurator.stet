@@ -50,6 +50,12 @@ pub HttpConfigurator is Configurator {
     form = upload_form(table)
     call = write_request("POST", :bytes(form.content_type, form.body))
     outcome = @api.send("/tables", call)
+
+    // The client's words for this name its default limit, and not the one that ran out.
+    if outcome is :truncated(200 | 201, :timed_out) {
+      return :failed("the response was incomplete, because the rest didn't arrive in time")
+    }
+
     why = explanation(outcome)
     response = outcome.require_success(call) catch e { return :failed(e.operator_message() + why) }
     if response.status is not 200 | 201 { return :failed(unexpected_status(response) + why) }

@@ -159,6 +159,7 @@ test "a configurator that's down is reported" {
     set_peer("configurator", :down)
     run = run_command(lanczos2)
     expect run.exit_code == 1 and run.stderr.contains("connection refused")
+    expect_only_own_message(run)
   })
 }
 
@@ -170,10 +171,16 @@ test "--timeout gives a slow configurator longer" {
 }
 
 test "a timeout is reported in one line, with no limit but mine" {
+  (behavior, reason) = each(
+    (Behavior { delay: 2s }, "no response arrived in time"),
+    (
+      Behavior { send_duration: 2s },
+      "the response was incomplete, because the rest didn't arrive in time",
+    ),
+  )
   with_tool(() => {
-    set_peer("configurator", :slow(2s))
-    stderr: Text = "polytap: the upload wasn't acknowledged, so nothing was made active: "
-      + "no response arrived in time\n"
+    set_peer_behavior("configurator", behavior)
+    stderr = "polytap: the upload wasn't acknowledged, so nothing was made active: {reason}\n"
     expect run_command("{lanczos2} --timeout 1s") == CommandResult { exit_code: 1, stderr }
   })
 }
@@ -189,7 +196,7 @@ fn expect_only_own_message(run: CommandResult) {
   expect run.stderr.lines() is [line] and line.starts_with("polytap: ")
   expect run.stderr.words().all(word => {
     word == "t1"
-      or word.trim_chars(".").to_int() is some(200..=599)
+      or word.trim_chars(ascii_set(".,")).to_int() is some(200..=599)
       or not word.bytes.any(byte => byte.is_digit())
   })
 }
@@ -197,7 +204,7 @@ fn expect_only_own_message(run: CommandResult) {
 test "wherever either request fails or stalls, the message is the program's own and names no limit" {
   path = each("/tables", "/active-table")
   response: PeerResponse =
-    each(:ok, :stall, :drop, :down, :status(200), :status(202), :status(409), :status(503))
+    each(:ok, :stall, :drop, :status(200), :status(202), :status(409), :status(503))
   (delay, send_duration) = each((0s, 0s), (2s, 0s), (0s, 2s))
   with_tool(() => {
     set_peer_behavior("configurator", Behavior { path, response, delay, send_duration })

@@ -39,7 +39,7 @@
 - Every window is zero on its very edge, so that phase 0 is symmetric. With Hamming and rectangular,
   that leaves a jump after phase 0 when the scaler shrinks.
 - With an odd number of taps, phase 0 is halfway between two pixels, so three give 8192,8192,0.
-- Only memory limits a table's size. One that doesn't fit ends the program before anything is sent.
+- Only memory limits a table's size. It can run out at any step, even after some uploads.
 - A signal such as Ctrl-C ends the run with no message, though a table may be active by then.
 - When a refusal's body breaks off, it's enough to say so. None of it is shown.
 - An answer that gives no length ends when its connection closes, with or without TLS's

@@ -44,6 +44,9 @@
 - When a refusal's body breaks off, it's enough to say so. None of it is shown.
 - An answer that gives no length ends when its connection closes, with or without TLS's
   close_notify. A refusal's text is then shown as far as it came.
+- A plan's last line needs no newline, so a plan that was cut short can still be accepted.
+- A 200, 201 or 204 confirms an activation, whatever its body.
+- `--timeout` covers each whole request, sending included, and a TLS handshake gets 10 s at most.
 
 ### Plans
 - Only spaces and tabs separate a line's fields, and only LF or CRLF ends a line. A byte order mark

@@ -1,4 +1,5 @@
 # Reviews
+The bugs and points in the two reviews of 2027-01-07 have all been fixed or decided since. README.md and NOTES.md say what holds today.
 
 ## 2027-01-07, at 0f15d32
 **No bug found.**

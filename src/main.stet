@@ -33,7 +33,7 @@ data Options {
   plan: cli.File?,         // a set of tables, with NAME PHASES TAPS WINDOW [IN:OUT] on each line
   activate: cli.AnyText?,  // which of the plan's tables to make active, once all are uploaded
   symmetric: Bool,         // make opposite phases mirror each other exactly, in every table
-  timeout: Timeout = 30s,  // how long to wait for each of the configurator's answers
+  timeout: Timeout = 30s,  // the limit for each whole request, sending included
   dry_run: Bool,           // print each table as CSV, and send nothing
 }
 

@@ -92,6 +92,12 @@ test "a ratio that shrinks widens the filter" {
   })
 }
 
+test "--help says what --timeout covers" {
+  with_tool(() => {
+    expect run_command("--help").stdout.contains("each whole request, sending included (30s by")
+  })
+}
+
 test "a bad command line names the option at fault" {
   (arguments, option) = each(
     ("--taps 4 --window hann", "--phases"),

@@ -52,6 +52,8 @@ data Job { entries: List<Entry>, chosen: Size? }
 data BadInput { message: LogLine }
 
 fn Options.job(self) -> Job {
+  claim if succeeds { not result.entries.is_empty() }
+
   // Without a plan, it's the one table that the options give, which is made active.
   claim if succeeds and @plan is none {
     result.entries is [entry]

@@ -55,6 +55,7 @@ pub fn publish(
     succeeds == are_acknowledged(tables, Configurator.upload.calls)
   }
 
+  claim if succeeds and not tables.is_empty() { Configurator.upload returned :stored(_) }
   claim if succeeds { (result is none) == (chosen is none) }
   claim if succeeds and result is some(id) { Configurator.activate(id) called }
   claim if fails Failure(:not_acknowledged(_, _)) { Configurator.activate never called }

@@ -82,6 +82,8 @@
 - Each request has a connection of its own, so the configurator may close one after any answer.
 - A failed request's `polytap:` line says why, and the HTTP library's `client:` lines aren't shown.
   After a failed TLS handshake or name lookup, Stet's runtime may put a line of detail before it.
+- Over HTTPS, a refusal can be lost if the configurator closes the connection while a large upload
+  is still being sent. The message then only says that it was closed or reset.
 - No call is retried. Running the command again uploads the table again.
 - Of the 200 characters that are shown of a 4xx's or a 5xx's body, each is a Unicode code point,
   counted before it's escaped. Bytes that aren't UTF-8 are shown as U+FFFD.

@@ -354,6 +354,21 @@ test "bytes that aren't UTF-8 only matter outside a comment" {
   })
 }
 
+test "a rare line break, such as U+2028, is ordinary text in a comment" {
+  line_break = each("\u{b}", "\u{c}", "\u{85}", "\u{2028}", "\u{2029}")
+  with_tool(() => {
+    expect run_plan("sd 2 2 hann # was{line_break}hd 2 4 lanczos\n", "--dry-run")
+      == CommandResult { stdout: "# sd\n16384,0\n8192,8192\n" }
+  })
+}
+
+test "a plan may have a byte order mark, leading zeros and a count with a sign" {
+  with_tool(() => {
+    expect run_plan("\u{feff}sd +2 004 hann 003:2\n", "--dry-run")
+      == CommandResult { stdout: "# sd\n2397,11591,2396,0\n0,8192,8192,0\n" }
+  })
+}
+
 fn expect_bad_input(contents: Str, arguments: Str, message: Str) {
   mode = each("", "--dry-run")
   with_tool(() => {
@@ -376,6 +391,8 @@ test "a wrong plan is refused at its first wrong line" {
       "line 3: the name native is already taken",
     ),
     ("native 4 4 lanczos\nhalf 4 8 lanczos 2:1 sharp\n", "line 2: expected NAME PHASES"),
+    ("sd 2 4 hann\nhd 2 4 hann +3:2\n", "line 2: IN:OUT must be"),
+    ("sd 4 0 kaiser # old\rhd 4 4 hann\n", "line 1: a carriage return"),
     ("# Nothing yet\n\n", "no tables"),
   )
   expect_bad_input(contents, "--plan tv.plan", message)
@@ -403,6 +420,7 @@ test "a plan is refused with a table's own options, or a name that it doesn't ha
     ("--plan other.plan", "can't be read"),
     ("--activate native", "native needs --plan"),
     ("--activate native --phases 4 --taps 4 --window lanczos", "native needs --plan"),
+    ("--activate sd --phases 2 --taps 4 --window hann", "sd needs --plan"),
   )
   expect_bad_input("native 4 4 lanczos\n", arguments, message)
 }
@@ -648,6 +666,17 @@ test "--symmetric applies to every table of a plan" {
       "bypass 2 1 hann\nlinear 4 2 hann\naverage 5 5 rectangular 1000000000:1\n",
     )
     expect run_command("--symmetric --plan tv.plan --activate linear --dry-run")
+      == CommandResult { stdout }
+  })
+}
+
+test "--symmetric evens out a lopsided phase, alone or in a plan" {
+  stdout: Text = "# three\n8192,8192,0\n2087,12210,2087\n"
+    + "# seven\n-502,1737,6957,6957,1737,-502,0\n-274,0,4452,8028,4452,0,-274\n"
+  with_tool(() => {
+    expect run_command("--phases 2 --taps 4 --window hann --ratio 2:1 --symmetric --dry-run")
+      == CommandResult { stdout: "3187,10010,3187,0\n443,7749,7749,443\n" }
+    expect run_plan("three 2 3 lanczos 3:2\nseven 2 7 lanczos 2:1\n", "--symmetric --dry-run")
       == CommandResult { stdout }
   })
 }

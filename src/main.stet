@@ -9,11 +9,11 @@ import client
 import io
 import system { unquoted_line }
 import ./configurator { HttpConfigurator }
-import ./design { Count, Design, Ratio, is_symmetric }
-import ./plan { Entry }
+import ./design { is_symmetric }
+import ./job { Job, are_made_from }
+import ./options { Options }
 import ./publish { Configurator, Failure, TableId, publish }
 import ./tap_table { TapTable }
-import ./window { Window }
 
 // No call or request gets around `publish`, whose claims say when a table may be made active.
 claim never uses Configurator except [publish]
@@ -22,121 +22,6 @@ claim never uses network except [publish]
 // If a buffered print is lost, the runtime exits with its own code in place of main's. So only
 // --help and a dry run print that way, since their output is all that they do.
 claim never uses Stdout except [cli.read, cli.report, print_table, io.write_stdout]
-
-// Generates a polyphase scaler's coefficients, uploads them, and makes them active.
-// It needs either --phases, --taps and --window, or --plan.
-data Options {
-  phases: Count?,          // how many positions there are from one input pixel to the next
-  taps: Count?,            // how many input pixels go into each output pixel
-  window: Window?,         // the shape that tapers the sinc
-  ratio: Ratio?,           // input and output sizes, such as 1920:1280, if the scaler shrinks
-  plan: cli.File?,         // a set of tables, with NAME PHASES TAPS WINDOW [IN:OUT] on each line
-  activate: cli.AnyText?,  // which of the plan's tables to make active, once all are uploaded
-  symmetric: Bool,         // make opposite phases mirror each other exactly, in every table
-  timeout: Timeout = 30s,  // the limit for each whole request, sending included
-  dry_run: Bool,           // print each table as CSV, and send nothing
-}
-
-Options is cli.Cli {
-  window as "--window",
-  ratio as "--ratio IN:OUT",
-  plan as "--plan FILE",
-  activate as "--activate NAME"
-}
-
-type Timeout = Duration where it > 0s, "must be more than zero"
-
-// The tables that a run makes, and the position of the one that it makes active.
-data Job { entries: List<Entry>, chosen: Size? }
-
-data BadInput { message: LogLine }
-
-fn Options.job(self) -> Job {
-  claim if succeeds { not result.entries.is_empty() }
-
-  // Without a plan, it's the one table that the options give, which is made active.
-  claim if succeeds and @plan is none {
-    result.entries is [entry]
-      and entry.name is none
-      and asks_for(self, entry.design)
-      and result.chosen == 0
-  }
-
-  // With one, it's all of the plan's tables, and only the one that's named is made active.
-  claim if succeeds and @plan is some(file) {
-    any io.read(path, _) returned contents {
-      path == file.path()
-        and plan.parse(contents.utf8_lossy()) returns entries
-        and result.entries == entries
-    }
-  }
-
-  claim if succeeds and @plan is not none {
-    match @activate {
-      some(name) => result.chosen is some(at)
-        and at < result.entries.size
-        and result.entries[at].name == name.text()
-      none => result.chosen is none
-    }
-  }
-
-  name = @activate.map(name => name.text())
-  file = @plan else {
-    if name is some(given) {
-      fail BadInput { message: "--activate {unquoted_line(given)} needs --plan (see --help)" }
-    }
-
-    return Job { entries: [Entry { name: none, design: @design() }], chosen: 0 }
-  }
-
-  if (@phases, @taps, @window, @ratio) is not (none, none, none, none) {
-    fail BadInput {
-      message: "--plan can't be used with --phases, --taps, --window or --ratio (see --help)",
-    }
-  }
-
-  entries = read_plan(file.path())
-  wanted = name else return Job { entries, chosen: none }
-  chosen = entries.find_where(entry => entry.name == wanted)
-    else fail BadInput { message: "the plan has no table named {unquoted_line(wanted)}" }
-  Job { entries, chosen }
-}
-
-spec fn asks_for(options: Options, design: Design) -> Bool {
-  (options.phases, options.taps, options.window)
-      == (some(design.phases), some(design.taps), some(design.window))
-    and design.ratio == (options.ratio else Ratio { input: 1, output: 1 })
-}
-
-fn Options.design(self) -> Design {
-  Design {
-    phases: @phases else fail missing("--phases"),
-    taps: @taps else fail missing("--taps"),
-    window: @window else fail missing("--window"),
-    ratio: @ratio else Ratio {},
-  }
-}
-
-fn missing(option: Str) -> BadInput {
-  BadInput { message: "{unquoted_line(option)} is needed (see --help)" }
-}
-
-fn read_plan(path: Path) -> List<Entry> {
-  contents = io.read(path) catch e { fail BadInput { message: "the plan can't be read: {e}" } }
-
-  // Bytes that aren't UTF-8 make their line wrong, unless they're in a comment.
-  plan.parse(contents.utf8_lossy()) catch e { fail BadInput { message: "the plan is wrong: {e}" } }
-}
-
-fn Job.tables(self, symmetric: Bool) -> List<TapTable> {
-  @entries.map(entry => TapTable(entry.design, entry.name, symmetric))
-}
-
-spec fn are_made_from(tables: [TapTable], entries: [Entry], symmetric: Bool) -> Bool {
-  tables.size == entries.size and every at, entry in entries {
-    publish.is_same_table(tables[at], TapTable(entry.design, entry.name, symmetric))
-  }
-}
 
 spec fn exit_code_for(failure: Failure) -> Int {
   match failure {
@@ -192,10 +77,8 @@ fn main() -> u8 {
   claim before publish(tables, chosen, _) {
     any cli.read<Options>(_, _, _, _, _) returned asked {
       not asked.dry_run
-        and any Options.job(options) returned job {
-          identical(options, asked)
-            and chosen == job.chosen
-            and are_made_from(tables, job.entries, asked.symmetric)
+        and any Job.new(options) returned job {
+          identical(options, asked) and chosen == job.chosen and are_made_from(tables, job)
         }
     }
   }
@@ -256,9 +139,9 @@ fn main() -> u8 {
   claim publish never called or (cli.report never called and print_table never called)
 
   options = cli.read<Options>("polytap", reject_repeats: true) catch e { return cli.report(e) }
-  job = options.job() catch e { return io.report(2, "polytap: {e.message}") }
+  job = Job(options) catch e { return io.report(2, "polytap: {e.message}") }
   if options.dry_run {
-    for table in job.tables(options.symmetric) { print_table(table) }
+    for table in job.tables() { print_table(table) }
     return 0
   }
 
@@ -267,7 +150,7 @@ fn main() -> u8 {
   // The client's own log lines repeat ours, and name limits that this program doesn't have.
   with Http = client.new_pool(quiet: true), Configurator = remote {
     active = publish(
-      job.tables(options.symmetric),
+      job.tables(),
       job.chosen,
       (table, id) => report_acknowledged(table, id),
     ) catch failure {

@@ -7,13 +7,12 @@
 import cli
 import client
 import io
-import system { unquoted_line }
 import ./configurator { HttpConfigurator }
 import ./design { is_symmetric }
 import ./job { Job, are_made_from }
 import ./options { Options }
-import ./publish { Configurator, Failure, TableId, publish }
-import ./tap_table { TapTable }
+import ./publish { Configurator, Failure, publish }
+import ./reports { print_table, report_acknowledged, report_active, report_failure }
 
 // No call or request gets around `publish`, whose claims say when a table may be made active.
 claim never uses Configurator except [publish]
@@ -28,46 +27,6 @@ spec fn exit_code_for(failure: Failure) -> Int {
     :not_acknowledged(_, _) => 1
     :activation_refused(_, _) => 3
     :activation_unconfirmed(_, _) => 4
-  }
-}
-
-fn print_table(table: TapTable) {
-  if table.description.name is some(name) { Console.print("# {name}") }
-  Console.print(table.csv.trim_end())
-}
-
-// The table is stored whether or not this can be printed, so it doesn't fail.
-fn report_acknowledged(table: TapTable, id: TableId) {
-  name = table.description.name else return
-  line: LogLine = "{unquoted_line(name)} {unquoted_line(table.description.sha256)} {id}"
-  io.write_stdout("{line}\n") catch _ { Log.line(line) }
-}
-
-// The table is active whether or not this can be printed, so it doesn't fail.
-fn report_active(id: TableId, has_plan: Bool) {
-  message: LogLine = "Table {id} is active."
-  io.write_stdout("{message}\n") catch e {
-    if has_plan { Log.line(message) }  // Like each of the plan's lines before it.
-    Log.line("polytap: table {id} is active, but that couldn't be printed: {e}")
-  }
-}
-
-fn report_failure(failure: Failure) -> u8 {
-  match failure {
-    :not_acknowledged(name, reason) => {
-      upload =
-        unquoted_line(if name is some(table) { "the upload of {table}" } else { "the upload" })
-      io.report(
-        1,
-        "polytap: {upload} wasn't acknowledged, so nothing was made active: {unquoted_line(reason)}",
-      )
-    }
-    :activation_refused(id, reason) =>
-      io.report(3, "polytap: table {id} was uploaded, but not made active: {unquoted_line(reason)}")
-    :activation_unconfirmed(id, reason) => io.report(
-      4,
-      "polytap: table {id} may or may not be active, so check the configurator: {unquoted_line(reason)}",
-    )
   }
 }
 
@@ -149,15 +108,16 @@ fn main() -> u8 {
 
   // The client's own log lines repeat ours, and name limits that this program doesn't have.
   with Http = client.new_pool(quiet: true), Configurator = remote {
+    tables = job.tables()
     active = publish(
-      job.tables(),
+      tables,
       job.chosen,
       (table, id) => report_acknowledged(table, id),
     ) catch failure {
       return report_failure(failure)
     }
 
-    if active is some(id) { report_active(id, options.plan is not none) }
+    if job.chosen is some(at) and active is some(id) { report_active(tables[at], id) }
   }
 
   0

@@ -72,7 +72,7 @@ test "an active table exits with 0, even if nobody reads the output" {
     run = start_command(lanczos2)
     run.close_output()
     expect run.wait_for_exit(1m) == 0 and Peers.activated == ["t1"]
-    expect run.stderr().contains("table t1 is active")
+    expect run.stderr().starts_with("polytap: table t1 is active")
   })
 }
 

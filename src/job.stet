@@ -18,8 +18,8 @@ pub data BadInput { message: LogLine }
 pub fn Job.new(options: Options) -> Job {
   claim if succeeds { result.symmetric == options.symmetric }
 
-  // This follows from the claims below and from `plan.parse`'s, but the prover doesn't find it by
-  // itself. It needs it to show that a run which exits with 0 had an upload stored.
+  // `publish_job` requires this, for its proof that exit code 0 needs a stored upload. It follows
+  // from the other claims here and on `plan.parse`, but the prover doesn't always find that.
   claim if succeeds { not result.entries.is_empty() }
 
   // Without a plan, it's the one table that the options give, which is made active.

@@ -5,93 +5,24 @@
 // Generates a polyphase scaler's coefficients, uploads them to the display configurator at
 // CONFIGURATOR_URL, and makes them active.
 import cli
-import client
 import io
 import ./configurator { HttpConfigurator }
 import ./design { is_symmetric }
 import ./job { Job, are_made_from }
 import ./options { Options }
-import ./publish { Configurator, Failure, publish }
-import ./reports { print_table, report_acknowledged, report_active, report_failure }
-
-// No call or request gets around `publish`, whose claims say when a table may be made active.
-claim never uses Configurator except [publish]
-claim never uses network except [publish]
-
-// If a buffered print is lost, the runtime exits with its own code in place of main's. So only
-// --help and a dry run print that way, since their output is all that they do.
-claim never uses Stdout except [cli.read, cli.report, print_table, io.write_stdout]
-
-spec fn exit_code_for(failure: Failure) -> Int {
-  match failure {
-    :not_acknowledged(_, _) => 1
-    :activation_refused(_, _) => 3
-    :activation_unconfirmed(_, _) => 4
-  }
-}
+import ./publish { Configurator, publish }
+import ./reports { print_table, report_acknowledged, report_active }
+import ./run { publish_job }
 
 fn main() -> u8 {
-  // What's published is the job that the command line asks for, once, and never in a dry run.
+  // A run publishes once at most, and then exits with the code that `publish_job` gave.
   claim publish.publish.calls.size <= 1
-  claim before publish(tables, chosen, _) {
-    any cli.read<Options>(_, _, _, _, _) returned asked {
-      not asked.dry_run
-        and any Job.new(options) returned job {
-          identical(options, asked) and chosen == job.chosen and are_made_from(tables, job)
-        }
-    }
-  }
+  claim every publish_job(_, _) returned code { result == code }
 
-  // With --symmetric, no lopsided table is printed or uploaded.
-  claim before print_table(table) {
-    any cli.read<Options>(_, _, _, _, _) returned asked {
-      if asked.symmetric { is_symmetric(table.phases) }
-    }
-  }
-
-  claim before publish(tables, _, _) {
-    any cli.read<Options>(_, _, _, _, _) returned asked {
-      if asked.symmetric {
-        every table in tables { is_symmetric(table.phases) }
-      }
-    }
-  }
-
-  // The exit code is true to how publishing ended. Without publishing, only a dry run or a
-  // request such as --help gives 0.
+  // Without publishing, only a dry run or a request such as --help gives 0.
   claim cli.read<Options> called
-  claim if publish returned _ { result == 0 }
-  claim every publish(_, _, _) failed failure { result == exit_code_for(failure) }
   claim if result == 0 {
     after cli.read<Options>(_, _, _, _, _) returned asked { asked.dry_run or publish returned _ }
-  }
-
-  // Only the real configurator's word makes a run succeed, or say that it did.
-  claim if result == 0 {
-    publish never called
-      or publish(chosen: none) called
-      or HttpConfigurator.activate returned :active
-  }
-
-  claim if result == 0 {
-    publish never called or HttpConfigurator.upload returned :stored(_)
-  }
-
-  claim if result == 0 {
-    HttpConfigurator.upload.calls.size == report_acknowledged.calls.size
-  }
-
-  claim before report_acknowledged(table, id) {
-    last HttpConfigurator.upload(_, sent) returned :stored(receipt)
-      and publish.is_same_table(sent, table)
-      and receipt.id == id
-  }
-
-  claim never uses io.write_stdout except [report_acknowledged, report_active]
-  claim before report_active(_, _) { HttpConfigurator.activate returned :active }
-  claim before io.write_stdout(_) {
-    HttpConfigurator.activate returned :active
-      or any cli.read<Options>(_, _, _, _, _) returned asked { asked.plan is not none }
   }
 
   // A run that publishes has no buffered print to lose.
@@ -105,20 +36,56 @@ fn main() -> u8 {
   }
 
   remote = configurator.from_env(options.timeout) catch e { return io.report(2, "polytap: {e}") }
+  publish_job(job, remote)
+}
 
-  // The client's own log lines repeat ours, and name limits that this program doesn't have.
-  with Http = client.new_pool(quiet: true), Configurator = remote {
-    tables = job.tables()
-    active = publish(
-      tables,
-      job.chosen,
-      (table, id) => report_acknowledged(table, id),
-    ) catch failure {
-      return report_failure(failure)
-    }
+// ## What any part of the program may send
 
-    if job.chosen is some(at) and active is some(id) { report_active(tables[at], id) }
+// No call or request gets around `publish`, whose claims say when a table may be made active, or
+// around `publish_job`, whose claims say how the run then ends.
+claim never uses Configurator except [publish]
+claim never uses network except [publish]
+claim never uses publish except [publish_job]
+
+// What's published is the job that the command line asks for, and never in a dry run.
+claim before publish(tables, chosen, _) {
+  any cli.read<Options>(_, _, _, _, _) returned asked {
+    not asked.dry_run
+      and any Job.new(options) returned job {
+        identical(options, asked) and chosen == job.chosen and are_made_from(tables, job)
+      }
   }
+}
 
-  0
+// With --symmetric, no lopsided table is uploaded.
+claim before publish(tables, _, _) {
+  any cli.read<Options>(_, _, _, _, _) returned asked {
+    if asked.symmetric {
+      every table in tables { is_symmetric(table.phases) }
+    }
+  }
+}
+
+// ## What any part of the program may print
+
+// If a buffered print is lost, the runtime exits with its own code in place of main's. So only
+// --help and a dry run print that way, since their output is all that they do.
+claim never uses Stdout except [cli.read, cli.report, print_table, io.write_stdout]
+
+// With --symmetric, no lopsided table is printed.
+claim before print_table(table) {
+  any cli.read<Options>(_, _, _, _, _) returned asked {
+    if asked.symmetric { is_symmetric(table.phases) }
+  }
+}
+
+// The only other output is these two reports, whose truth `publish_job` claims.
+claim never uses io.write_stdout except [report_acknowledged, report_active]
+claim never uses report_acknowledged except [publish_job]
+claim never uses report_active except [publish_job]
+
+// Without a plan, there's none until the table is active.
+claim before io.write_stdout(_) {
+  HttpConfigurator.activate returned :active
+    or any cli.read<Options>(_, _, _, _, _) returned asked { asked.plan is not none }
 }

@@ -55,7 +55,10 @@ pub fn publish(
     succeeds == are_acknowledged(tables, Configurator.upload.calls)
   }
 
+  // `publish_job` leans on this, for its proof that exit code 0 needs a stored upload. It follows
+  // from the claims above, but the prover doesn't always find that.
   claim if succeeds and not tables.is_empty() { Configurator.upload returned :stored(_) }
+
   claim if succeeds { (result is none) == (chosen is none) }
   claim if succeeds and result is some(id) { Configurator.activate(id) called }
   claim if fails Failure(:not_acknowledged(_, _)) { Configurator.activate never called }

@@ -1,0 +1,54 @@
+// Publishes a job to the real configurator, and reports what came of it.
+import client
+import ./configurator { HttpConfigurator }
+import ./job { Job }
+import ./publish { Configurator, Failure, is_same_table, publish }
+import ./reports { report_acknowledged, report_active, report_failure }
+
+// Returns the run's exit code.
+pub fn publish_job(job: Job, take remote: HttpConfigurator) -> u8 {
+  proved require not job.entries.is_empty()
+
+  // The exit code is true to how publishing ended.
+  claim (result == 0) == (publish returned _)
+  claim every publish(_, _, _) failed failure { result == exit_code_for(failure) }
+
+  // Only the real configurator's word makes a run succeed, and each upload is then reported.
+  claim if result == 0 {
+    HttpConfigurator.upload returned :stored(_)
+      and HttpConfigurator.upload.calls.size == report_acknowledged.calls.size
+      and (publish(chosen: none) called or HttpConfigurator.activate returned :active)
+  }
+
+  // Nothing is reported until the real configurator has said it.
+  claim before report_active(_, _) { HttpConfigurator.activate returned :active }
+  claim before report_acknowledged(table, id) {
+    last HttpConfigurator.upload(_, sent) returned :stored(receipt)
+      and is_same_table(sent, table)
+      and receipt.id == id
+  }
+
+  // The client's own log lines repeat ours, and name limits that this program doesn't have.
+  with Http = client.new_pool(quiet: true), Configurator = remote {
+    tables = job.tables()
+    active = publish(
+      tables,
+      job.chosen,
+      (table, id) => report_acknowledged(table, id),
+    ) catch failure {
+      return report_failure(failure)
+    }
+
+    if job.chosen is some(at) and active is some(id) { report_active(tables[at], id) }
+  }
+
+  0
+}
+
+spec fn exit_code_for(failure: Failure) -> Int {
+  match failure {
+    :not_acknowledged(_, _) => 1
+    :activation_refused(_, _) => 3
+    :activation_unconfirmed(_, _) => 4
+  }
+}

@@ -5,14 +5,18 @@ import multipart
 import sha256
 import tasks
 import server/scenarios {
-  Behavior, CommandResult, FakeResponse, PeerRequest, PeerResponse, Peers, checkpoint, peer_address,
-  run_command, set_peer, set_peer_behavior, start_command, wait, write_file,
+  Behavior, Checkpoint, CommandResult, FakeResponse, PeerRequest, PeerResponse, Peers, checkpoint,
+  peer_address, run_command, set_peer, set_peer_behavior, start_command, wait, write_file,
 }
 
 with scenarios
 
 const lanczos2 = "--phases 2 --taps 4 --window lanczos"
 const lanczos2_csv = "0,16384,0,0\n-1024,9216,9216,-1024\n"
+const lanczos4 = "--phases 4 --taps 4 --window lanczos"
+
+const lanczos4_csv =
+  "0,16384,0,0\n-1374,14231,3817,-290\n-1024,9216,9216,-1024\n-290,3817,14231,-1374\n"
 
 data Upload { csv: Text, description: Text }
 
@@ -58,6 +62,18 @@ fn with_tool(story: fn()) {
   scenarios.run(main, autostart: false, settings: variables, story)
 }
 
+fn expect_nothing_sent(since: Checkpoint) {
+  expect since.outgoing_calls("POST").is_empty() and since.outgoing_calls("PUT").is_empty()
+}
+
+// The command line is refused with this in its message, whether or not it's a dry run.
+fn expect_bad_input(arguments: Str, message: Str) {
+  since = checkpoint()
+  run = run_command("{arguments} {each("", "--dry-run")}")
+  expect run.exit_code == 2 and run.stdout == "" and run.stderr.contains(message)
+  expect_nothing_sent(since)
+}
+
 test "it uploads the table and its description, and makes it active" {
   with_tool(() => {
     expect run_command(lanczos2) == CommandResult { stdout: "Table t1 is active.\n" }
@@ -80,7 +96,7 @@ test "a dry run prints a line for each phase, and sends nothing" {
   with_tool(() => {
     since = checkpoint()
     expect run_command("{lanczos2} --dry-run") == CommandResult { stdout: lanczos2_csv }
-    expect since.outgoing_calls("POST").is_empty() and since.outgoing_calls("PUT").is_empty()
+    expect_nothing_sent(since)
   })
 }
 
@@ -107,10 +123,7 @@ test "a bad command line names the option at fault" {
     ("--phases 2 --taps 4 --window hann --ratio 2:0", "--ratio"),
     ("--phases 2 --taps 4 --window hann --timeout 0s", "--timeout"),
   )
-  with_tool(() => {
-    run = run_command(arguments)
-    expect run.exit_code == 2 and run.stdout == "" and run.stderr.contains(option)
-  })
+  with_tool(() => expect_bad_input(arguments, option))
 }
 
 test "only a dry run can do without the configurator's address" {
@@ -322,15 +335,14 @@ fn run_plan(contents: [u8], arguments: Str = "") -> CommandResult {
 }
 
 test "a dry run prints each of a plan's tables under its name, and sends nothing" {
-  stdout: Text = "# native\n0,16384,0,0\n-1374,14231,3817,-290\n-1024,9216,9216,-1024\n"
-    + "-290,3817,14231,-1374\n"
+  stdout: Text = "# native\n{lanczos4_csv}"
     + "# uhd-to-hd\n8192,8192,0\n4477,10416,1491\n1491,10416,4477\n"
     + "# hd_to_720\n2529,11326,2529,0\n0,8192,8192,0\n"
   with_tool(() => {
     since = checkpoint()
     expect run_plan(tv_plan, "--dry-run") == CommandResult { stdout }
     expect run_plan(tv_plan, "--activate native --dry-run") == CommandResult { stdout }
-    expect since.outgoing_calls("POST").is_empty() and since.outgoing_calls("PUT").is_empty()
+    expect_nothing_sent(since)
   })
 }
 
@@ -369,14 +381,10 @@ test "a plan may have a byte order mark, leading zeros and a count with a sign" 
   })
 }
 
-fn expect_bad_input(contents: Str, arguments: Str, message: Str) {
-  mode = each("", "--dry-run")
+fn expect_bad_plan(contents: Str, message: Str, arguments: Str = "") {
   with_tool(() => {
     write_file("tv.plan", contents)
-    since = checkpoint()
-    run = run_command("{arguments} {mode}")
-    expect run.exit_code == 2 and run.stdout == "" and run.stderr.contains(message)
-    expect since.outgoing_calls("POST").is_empty() and since.outgoing_calls("PUT").is_empty()
+    expect_bad_input("--plan tv.plan {arguments}", message)
   })
 }
 
@@ -395,7 +403,7 @@ test "a wrong plan is refused at its first wrong line" {
     ("sd 4 0 kaiser # old\rhd 4 4 hann\n", "line 1: a carriage return"),
     ("# Nothing yet\n\n", "no tables"),
   )
-  expect_bad_input(contents, "--plan tv.plan", message)
+  expect_bad_plan(contents, message)
 }
 
 test "a carriage return can't hide a table in a comment, and an earlier mistake comes first" {
@@ -407,22 +415,31 @@ test "a carriage return can't hide a table in a comment, and an earlier mistake 
     ),
     ("sd 4 4 hann\nhd 4 6 kaiser 3:2\n# Film\ruhd 4 8 hann 2:1\n", "line 2: WINDOW"),
   )
-  expect_bad_input(contents, "--plan tv.plan", message)
+  expect_bad_plan(contents, message)
 }
 
 test "a plan is refused with a table's own options, or a name that it doesn't have" {
   (arguments, message) = each(
-    ("--plan tv.plan --phases 4", "--phases"),
-    ("--plan tv.plan --taps 4", "--taps"),
-    ("--plan tv.plan --window hann", "--window"),
-    ("--plan tv.plan --ratio 1:1", "--ratio"),
-    ("--plan tv.plan --activate Native", "no table named Native"),
-    ("--plan other.plan", "can't be read"),
-    ("--activate native", "native needs --plan"),
-    ("--activate native --phases 4 --taps 4 --window lanczos", "native needs --plan"),
-    ("--activate sd --phases 2 --taps 4 --window hann", "sd needs --plan"),
+    ("--phases 4", "--phases"),
+    ("--taps 4", "--taps"),
+    ("--window hann", "--window"),
+    ("--ratio 1:1", "--ratio"),
+    ("--activate Native", "no table named Native"),
   )
-  expect_bad_input("native 4 4 lanczos\n", arguments, message)
+  expect_bad_plan("native 4 4 lanczos\n", message, arguments)
+}
+
+test "a plan that isn't there is refused" {
+  with_tool(() => {
+    write_file("tv.plan", "native 4 4 lanczos\n")
+    expect_bad_input("--plan other.plan", "can't be read")
+  })
+}
+
+test "--activate needs a plan" {
+  name = each("native", "sd")
+  table = each("", lanczos4, "--phases 2 --taps 4 --window hann")
+  with_tool(() => expect_bad_input("--activate {name} {table}", "{name} needs --plan"))
 }
 
 test "without a plan, each of a table's size and window is needed" {
@@ -431,7 +448,7 @@ test "without a plan, each of a table's size and window is needed" {
     ("--phases 2 --window hann", "--taps"),
     ("--phases 2 --taps 4", "--window"),
   )
-  expect_bad_input("", arguments, "polytap: {option} is needed (see --help)\n")
+  with_tool(() => expect_bad_input(arguments, "polytap: {option} is needed (see --help)\n"))
 }
 
 test "a plan's fields are read as their options are" {
@@ -616,10 +633,7 @@ const symmetric_average_csv = "8192,8192,0\n5462,5461,5461\n5461,5461,5462\n"
 
 test "--symmetric leaves a table alone that's symmetric already" {
   (arguments, stdout) = each(
-    (
-      "--phases 4 --taps 4 --window lanczos",
-      "0,16384,0,0\n-1374,14231,3817,-290\n-1024,9216,9216,-1024\n-290,3817,14231,-1374\n",
-    ),
+    (lanczos4, lanczos4_csv),
     (
       "--phases 4 --taps 6 --window lanczos --ratio 1920:1280",
       """
@@ -699,13 +713,14 @@ test "a symmetric table is uploaded and described as one, alone or in a plan" {
   })
 }
 
-test "--symmetric takes no value, and isn't a field of a plan" {
-  (arguments, message) = each(
-    ("{average} --symmetric=true", "--symmetric"),
-    ("{average} --symmetric true", "doesn't take any operands"),
-    ("--plan tv.plan --symmetric", "line 2"),
-  )
-  expect_bad_input("native 4 4 lanczos\nhalf 4 8 lanczos 2:1 symmetric\n", arguments, message)
+test "--symmetric takes no value" {
+  (flag, message) =
+    each(("--symmetric=true", "--symmetric"), ("--symmetric true", "doesn't take any operands"))
+  with_tool(() => expect_bad_input("{average} {flag}", message))
+}
+
+test "symmetry isn't a field of a plan" {
+  expect_bad_plan("native 4 4 lanczos\nhalf 4 8 lanczos 2:1 symmetric\n", "line 2", "--symmetric")
 }
 
 // ## Repeated options
@@ -715,35 +730,23 @@ test "an option that takes a value is refused if it's given twice, even with the
     ("--taps 4 --window hann", "--phases", "2", "3"),
     ("--phases 2 --window hann", "--taps", "4", "6"),
     ("--phases 2 --taps 4", "--window", "hann", "lanczos"),
-    ("--phases 4 --taps 4 --window lanczos", "--ratio", "3:2", "2:1"),
+    (lanczos4, "--ratio", "3:2", "2:1"),
     (lanczos2, "--timeout", "30s", "1s"),
     ("", "--plan", "tv.plan", "other.plan"),
     ("--plan tv.plan", "--activate", "sd", "hd"),
   )
   again = "{option}{each(" ", "=")}{each(first, different)}"
-  expect_bad_input(
-    "sd 4 4 hann\nhd 4 6 lanczos 3:2\n",
-    "{option} {first} {others} {again}",
-    "{option} was given twice",
-  )
-}
-
-test "a second plan doesn't replace the first" {
   with_tool(() => {
-    write_file("a.plan", "sd 4 4 hann\n")
-    write_file("b.plan", "hd 4 6 lanczos 3:2\n")
-    run = run_command("--plan a.plan --plan b.plan {each("", "--dry-run")}")
-    expect run.exit_code == 2 and run.stdout == "" and run.stderr.contains("--plan")
-    expect Peers.tables.is_empty()
+    write_file("tv.plan", "sd 4 4 hann\nhd 4 6 lanczos 3:2\n")
+    write_file("other.plan", "hd 4 6 lanczos 3:2\n")
+    expect_bad_input("{option} {first} {others} {again}", "{option} was given twice")
   })
 }
 
 test "a flag may be repeated" {
   flags = "--symmetric --dry-run"
-  stdout = "0,16384,0,0\n-1374,14231,3817,-290\n-1024,9216,9216,-1024\n-290,3817,14231,-1374\n"
   with_tool(() => {
-    expect run_command("{flags} --phases 4 --taps 4 --window lanczos {flags}")
-      == CommandResult { stdout }
+    expect run_command("{flags} {lanczos4} {flags}") == CommandResult { stdout: lanczos4_csv }
     expect run_command("{flags} {average} {flags}").stdout == symmetric_average_csv
   })
 }

@@ -1,4 +1,5 @@
-// These tests run the real main against a fake configurator, on a simulated network and clock.
+// What the tests in end_to_end/ share. They run the real main against a fake configurator, on a
+// simulated network and clock.
 import codec
 import json
 import multipart
@@ -10,24 +11,21 @@ import server/scenarios {
 }
 
 with scenarios
+with Peers = FakeService {}
 
-const lanczos2 = "--phases 2 --taps 4 --window lanczos"
-const lanczos2_csv = "0,16384,0,0\n-1024,9216,9216,-1024\n"
-const lanczos4 = "--phases 4 --taps 4 --window lanczos"
+// ## The configurator
 
-const lanczos4_csv =
-  "0,16384,0,0\n-1374,14231,3817,-290\n-1024,9216,9216,-1024\n-290,3817,14231,-1374\n"
-
-data Upload { csv: Text, description: Text }
+pub data Upload { csv: Text, description: Text }
 
 // Gives the tables the ids t1, t2 and so on.
-shared type FakeService {
-  tables: Map<Text, Upload> = Map(),
-  activated: List<Text> = [],
-  answers: Map<Int, FakeResponse> = Map(),  // These replace the receipts of uploads 1, 2 and so on.
+pub shared type FakeService {
+  pub tables: Map<Text, Upload> = Map(),
+  pub activated: List<Text> = [],
+  // These replace the receipts of uploads 1, 2 and so on.
+  pub answers: Map<Int, FakeResponse> = Map(),
 }
 
-FakeService is Peers {
+pub FakeService is Peers {
   fn respond(edit self, request: PeerRequest) -> FakeResponse {
     match request.route {
       ["POST", "tables"] => {
@@ -48,8 +46,6 @@ FakeService is Peers {
   }
 }
 
-with Peers = FakeService {}
-
 fn read_upload(request: PeerRequest) -> Upload {
   form = multipart.read_with_files(request.header("content-type"), request.body.bytes)
   file = form.file("coefficients") else panic("the form has no coefficients")
@@ -57,22 +53,61 @@ fn read_upload(request: PeerRequest) -> Upload {
   Upload { csv: file.content.utf8_lossy(), description }
 }
 
-fn with_tool(story: fn()) {
+pub fn receipt_for(csv: Str, id: Str = "t1") -> Text {
+  json.object().put("id", id).put("sha256", codec.hex(sha256.sha256(csv))).finish()
+}
+
+// ## Running the command
+
+pub fn with_tool(story: fn()) {
   variables: [Str] = ["CONFIGURATOR_URL={peer_address("configurator")}"]
   scenarios.run(main, autostart: false, settings: variables, story)
 }
 
-fn expect_nothing_sent(since: Checkpoint) {
+// CONFIGURATOR_URL isn't set.
+pub fn with_unconfigured_tool(story: fn()) { scenarios.run(main, autostart: false, story) }
+
+pub fn run_plan(contents: [u8], arguments: Str = "") -> CommandResult {
+  write_file("tv.plan", contents)
+  run_command("--plan tv.plan {arguments}")
+}
+
+pub fn expect_nothing_sent(since: Checkpoint) {
   expect since.outgoing_calls("POST").is_empty() and since.outgoing_calls("PUT").is_empty()
 }
 
 // The command line is refused with this in its message, whether or not it's a dry run.
-fn expect_bad_input(arguments: Str, message: Str) {
+pub fn expect_bad_input(arguments: Str, message: Str) {
   since = checkpoint()
   run = run_command("{arguments} {each("", "--dry-run")}")
   expect run.exit_code == 2 and run.stdout == "" and run.stderr.contains(message)
   expect_nothing_sent(since)
 }
+
+pub fn expect_bad_plan(contents: Str, message: Str, arguments: Str = "") {
+  with_tool(() => {
+    write_file("tv.plan", contents)
+    expect_bad_input("--plan tv.plan {arguments}", message)
+  })
+}
+
+// ## Sample tables
+
+pub const lanczos2 = "--phases 2 --taps 4 --window lanczos"
+pub const lanczos2_csv = "0,16384,0,0\n-1024,9216,9216,-1024\n"
+
+pub const lanczos4 = "--phases 4 --taps 4 --window lanczos"
+
+pub const lanczos4_csv =
+  "0,16384,0,0\n-1374,14231,3817,-290\n-1024,9216,9216,-1024\n-290,3817,14231,-1374\n"
+
+pub const average = "--phases 3 --taps 3 --window rectangular --ratio 1000000000:1"
+pub const symmetric_average_csv = "8192,8192,0\n5462,5461,5461\n5461,5461,5462\n"
+
+pub const tv_plan =
+  "native 4 4 lanczos\nuhd-to-hd 3 3 lanczos 3840:1920\nhd_to_720 2 4 hamming 1920:1280\n"
+
+// ## Publishing
 
 test "it uploads the table and its description, and makes it active" {
   with_tool(() => {
@@ -92,50 +127,6 @@ test "an active table exits with 0, even if nobody reads the output" {
   })
 }
 
-test "a dry run prints a line for each phase, and sends nothing" {
-  with_tool(() => {
-    since = checkpoint()
-    expect run_command("{lanczos2} --dry-run") == CommandResult { stdout: lanczos2_csv }
-    expect_nothing_sent(since)
-  })
-}
-
-test "a ratio that shrinks widens the filter" {
-  with_tool(() => {
-    // The weights are 1 in the middle and 1 / pi on each side.
-    expect run_command("--phases 1 --taps 4 --window hann --ratio 2:1 --dry-run").stdout
-      == "3187,10011,3186,0\n"
-  })
-}
-
-test "--help says what --timeout covers" {
-  with_tool(() => {
-    expect run_command("--help").stdout.contains("each whole request, sending included (30s by")
-  })
-}
-
-test "a bad command line names the option at fault" {
-  (arguments, option) = each(
-    ("--taps 4 --window hann", "--phases"),
-    ("--phases 0 --taps 4 --window hann", "--phases"),
-    ("--phases 2 --taps -4 --window hann", "--taps"),
-    ("--phases 2 --taps 4 --window bay", "--window"),
-    ("--phases 2 --taps 4 --window hann --ratio 2:0", "--ratio"),
-    ("--phases 2 --taps 4 --window hann --timeout 0s", "--timeout"),
-  )
-  with_tool(() => expect_bad_input(arguments, option))
-}
-
-test "only a dry run can do without the configurator's address" {
-  scenarios.run(main, autostart: false, () => {
-    expect run_command(lanczos2)
-      == CommandResult { exit_code: 2, stderr: "polytap: CONFIGURATOR_URL isn't set\n" }
-    expect run_command("{lanczos2} --dry-run").exit_code == 0
-  })
-}
-
-// ## When the configurator misbehaves
-
 fn expect_unacknowledged(upload: Behavior) {
   with_tool(() => {
     set_peer_behavior("configurator", Behavior { ..upload, path: "/tables" })
@@ -146,10 +137,6 @@ fn expect_unacknowledged(upload: Behavior) {
       and run.stderr.contains("nothing was made active")
     expect since.outgoing_calls("POST").size == 1 and since.outgoing_calls("PUT").is_empty()
   })
-}
-
-fn receipt_for(csv: Str, id: Str = "t1") -> Text {
-  json.object().put("id", id).put("sha256", codec.hex(sha256.sha256(csv))).finish()
 }
 
 test "an upload that's lost or late isn't made active" {
@@ -324,154 +311,6 @@ test "two runs at once each make their own table active" {
   })
 }
 
-// ## Reading a plan
-
-const tv_plan =
-  "native 4 4 lanczos\nuhd-to-hd 3 3 lanczos 3840:1920\nhd_to_720 2 4 hamming 1920:1280\n"
-
-fn run_plan(contents: [u8], arguments: Str = "") -> CommandResult {
-  write_file("tv.plan", contents)
-  run_command("--plan tv.plan {arguments}")
-}
-
-test "a dry run prints each of a plan's tables under its name, and sends nothing" {
-  stdout: Text = "# native\n{lanczos4_csv}"
-    + "# uhd-to-hd\n8192,8192,0\n4477,10416,1491\n1491,10416,4477\n"
-    + "# hd_to_720\n2529,11326,2529,0\n0,8192,8192,0\n"
-  with_tool(() => {
-    since = checkpoint()
-    expect run_plan(tv_plan, "--dry-run") == CommandResult { stdout }
-    expect run_plan(tv_plan, "--activate native --dry-run") == CommandResult { stdout }
-    expect_nothing_sent(since)
-  })
-}
-
-test "a plan may have comments, blank lines, tabs, CRLF and names that differ in case" {
-  contents: Text = "# Enlarging ratios\r\n\r\n  up1.5\t2  4 blackman 720:1080   # broadcast\r\n"
-    + " \t\r\nUP1.5 2 4 blackman 1080:1620#film\r\nbypass 1 1 rectangular"
-  stdout: Text = "# up1.5\n0,16384,0,0\n-241,8433,8433,-241\n"
-    + "# UP1.5\n0,16384,0,0\n-241,8433,8433,-241\n# bypass\n16384\n"
-  with_tool(() => {
-    expect run_plan(contents, "--activate UP1.5 --dry-run") == CommandResult { stdout }
-  })
-}
-
-test "bytes that aren't UTF-8 only matter outside a comment" {
-  with_tool(() => {
-    expect run_plan(concat(["a 1 1 hann # caf", [0xe9]]), "--dry-run").stdout == "# a\n16384\n"
-    expect run_plan(concat(["\ncaf", [0xe9], " 1 1 hann"]), "--dry-run").stderr.contains("line 2:")
-
-    // Half of a character doesn't swallow the CR after it.
-    expect run_plan(concat(["a 1 1 hann #", [0xe2], "\rb 1 1 hann"]), "--dry-run").exit_code == 2
-  })
-}
-
-test "a rare line break, such as U+2028, is ordinary text in a comment" {
-  line_break = each("\u{b}", "\u{c}", "\u{85}", "\u{2028}", "\u{2029}")
-  with_tool(() => {
-    expect run_plan("sd 2 2 hann # was{line_break}hd 2 4 lanczos\n", "--dry-run")
-      == CommandResult { stdout: "# sd\n16384,0\n8192,8192\n" }
-  })
-}
-
-test "a plan may have a byte order mark, leading zeros and a count with a sign" {
-  with_tool(() => {
-    expect run_plan("\u{feff}sd +2 004 hann 003:2\n", "--dry-run")
-      == CommandResult { stdout: "# sd\n2397,11591,2396,0\n0,8192,8192,0\n" }
-  })
-}
-
-fn expect_bad_plan(contents: Str, message: Str, arguments: Str = "") {
-  with_tool(() => {
-    write_file("tv.plan", contents)
-    expect_bad_input("--plan tv.plan {arguments}", message)
-  })
-}
-
-test "a wrong plan is refused at its first wrong line" {
-  (contents, message) = each(
-    (
-      "# Main scaler\nnative 4 4 lanczos\n\nhalf 4 0 lanczos 2:1\nthird 4 8 kaiser 3:1\n",
-      "line 4: TAPS must be an integer of at least 1, not 0",
-    ),
-    (
-      "native 4 4 lanczos\nhalf 4 8 lanczos 2:1\nnative 4 4 lanczos\n",
-      "line 3: the name native is already taken",
-    ),
-    ("native 4 4 lanczos\nhalf 4 8 lanczos 2:1 sharp\n", "line 2: expected NAME PHASES"),
-    ("sd 2 4 hann\nhd 2 4 hann +3:2\n", "line 2: IN:OUT must be"),
-    ("sd 4 0 kaiser # old\rhd 4 4 hann\n", "line 1: a carriage return"),
-    ("# Nothing yet\n\n", "no tables"),
-  )
-  expect_bad_plan(contents, message)
-}
-
-test "a carriage return can't hide a table in a comment, and an earlier mistake comes first" {
-  (contents, message) = each(
-    ("sd 4 4 hann # first\rhd 4 6 lanczos 3:2\r", "line 1: a carriage return"),
-    (
-      "sd 4 4 hann\r\n\r\n# Broadcast\rhd 4 6 lanczos 3:2\r\nuhd 4 0 hann\r\n",
-      "line 3: a carriage return",
-    ),
-    ("sd 4 4 hann\nhd 4 6 kaiser 3:2\n# Film\ruhd 4 8 hann 2:1\n", "line 2: WINDOW"),
-  )
-  expect_bad_plan(contents, message)
-}
-
-test "a plan is refused with a table's own options, or a name that it doesn't have" {
-  (arguments, message) = each(
-    ("--phases 4", "--phases"),
-    ("--taps 4", "--taps"),
-    ("--window hann", "--window"),
-    ("--ratio 1:1", "--ratio"),
-    ("--activate Native", "no table named Native"),
-  )
-  expect_bad_plan("native 4 4 lanczos\n", message, arguments)
-}
-
-test "a plan that isn't there is refused" {
-  with_tool(() => {
-    write_file("tv.plan", "native 4 4 lanczos\n")
-    expect_bad_input("--plan other.plan", "can't be read")
-  })
-}
-
-test "--activate needs a plan" {
-  name = each("native", "sd")
-  table = each("", lanczos4, "--phases 2 --taps 4 --window hann")
-  with_tool(() => expect_bad_input("--activate {name} {table}", "{name} needs --plan"))
-}
-
-test "without a plan, each of a table's size and window is needed" {
-  (arguments, option) = each(
-    ("", "--phases"),
-    ("--phases 2 --window hann", "--taps"),
-    ("--phases 2 --taps 4", "--window"),
-  )
-  with_tool(() => expect_bad_input(arguments, "polytap: {option} is needed (see --help)\n"))
-}
-
-test "a plan's fields are read as their options are" {
-  number = each("3", "+3", "003", "0", "-3", "+", "3.0", "1_0", "0x3", "1e1", "٣")
-  with_tool(() => {
-    for fields in [
-      [number, "4", "hann", "1:1"],
-      ["2", number, "blackman", "3:2"],
-      ["2", "4", number, "1:1"],
-      ["2", "4", "lanczos", "{number}:2"],
-    ] {
-      [phases, taps, window, ratio] = fields
-      alone =
-        run_command("--phases={phases} --taps={taps} --window={window} --ratio={ratio} --dry-run")
-      planned = run_plan("a {phases} {taps} {window} {ratio}", "--dry-run")
-      expect planned.exit_code == alone.exit_code
-      expect planned.stdout == if alone.exit_code == 0 { "# a\n{alone.stdout}" } else { "" }
-    }
-  })
-}
-
-// ## Publishing a plan
-
 // The line that's printed for a table of `tv_plan`, from what the fake configurator has stored.
 fn stored_line(name: Str, id: Str) -> Text {
   "{name} {codec.hex(sha256.sha256(Peers.tables[id].csv))} {id}\n"
@@ -626,75 +465,6 @@ test "two plans at once each make their own table active" {
   })
 }
 
-// ## Symmetric tables
-
-const average = "--phases 3 --taps 3 --window rectangular --ratio 1000000000:1"
-const symmetric_average_csv = "8192,8192,0\n5462,5461,5461\n5461,5461,5462\n"
-
-test "--symmetric leaves a table alone that's symmetric already" {
-  (arguments, stdout) = each(
-    (lanczos4, lanczos4_csv),
-    (
-      "--phases 4 --taps 6 --window lanczos --ratio 1920:1280",
-      """
-        -926,3703,10830,3703,-926,0
-        -689,1524,10211,6200,-778,-84
-        -341,0,8533,8533,0,-341
-        -84,-778,6200,10211,1524,-689
-
-        """,
-    ),
-    (
-      "--phases 4 --taps 5 --window hann --ratio 1920:1440",
-      """
-        -456,8648,8648,-456,0
-        -505,5354,11180,402,-47
-        -246,2380,12116,2380,-246
-        -47,402,11180,5354,-505
-
-        """,
-    ),
-  )
-  with_tool(() => {
-    expect run_command("{arguments} --dry-run") == CommandResult { stdout }
-    expect run_command("{arguments} --symmetric --dry-run") == CommandResult { stdout }
-  })
-}
-
-test "of two opposite phases the lower keeps its taps, and only --symmetric changes the other" {
-  with_tool(() => {
-    expect run_command("{average} --symmetric --dry-run")
-      == CommandResult { stdout: symmetric_average_csv }
-    expect run_command("{average} --dry-run")
-      == CommandResult { stdout: "8192,8192,0\n5462,5461,5461\n5462,5461,5461\n" }
-  })
-}
-
-test "--symmetric applies to every table of a plan" {
-  stdout: Text = "# bypass\n16384\n16384\n# linear\n16384,0\n15498,886\n8192,8192\n886,15498\n"
-    + "# average\n4096,4096,4096,4096,0\n3277,3277,3277,3277,3276\n3277,3277,3277,3277,3276\n"
-    + "3276,3277,3277,3277,3277\n3276,3277,3277,3277,3277\n"
-  with_tool(() => {
-    write_file(
-      "tv.plan",
-      "bypass 2 1 hann\nlinear 4 2 hann\naverage 5 5 rectangular 1000000000:1\n",
-    )
-    expect run_command("--symmetric --plan tv.plan --activate linear --dry-run")
-      == CommandResult { stdout }
-  })
-}
-
-test "--symmetric evens out a lopsided phase, alone or in a plan" {
-  stdout: Text = "# three\n8192,8192,0\n2087,12210,2087\n"
-    + "# seven\n-502,1737,6957,6957,1737,-502,0\n-274,0,4452,8028,4452,0,-274\n"
-  with_tool(() => {
-    expect run_command("--phases 2 --taps 4 --window hann --ratio 2:1 --symmetric --dry-run")
-      == CommandResult { stdout: "3187,10010,3187,0\n443,7749,7749,443\n" }
-    expect run_plan("three 2 3 lanczos 3:2\nseven 2 7 lanczos 2:1\n", "--symmetric --dry-run")
-      == CommandResult { stdout }
-  })
-}
-
 test "a symmetric table is uploaded and described as one, alone or in a plan" {
   with_tool(() => {
     expect run_command("{average} --symmetric") == CommandResult { stdout: "Table t1 is active.\n" }
@@ -710,51 +480,5 @@ test "a symmetric table is uploaded and described as one, alone or in a plan" {
 
     expect run_command(average).exit_code == 0
     expect not Peers.tables["t4"].description.contains("symmetric")
-  })
-}
-
-test "--symmetric takes no value" {
-  (flag, message) =
-    each(("--symmetric=true", "--symmetric"), ("--symmetric true", "doesn't take any operands"))
-  with_tool(() => expect_bad_input("{average} {flag}", message))
-}
-
-test "symmetry isn't a field of a plan" {
-  expect_bad_plan("native 4 4 lanczos\nhalf 4 8 lanczos 2:1 symmetric\n", "line 2", "--symmetric")
-}
-
-// ## Repeated options
-
-test "an option that takes a value is refused if it's given twice, even with the same value" {
-  (others, option, first, different) = each(
-    ("--taps 4 --window hann", "--phases", "2", "3"),
-    ("--phases 2 --window hann", "--taps", "4", "6"),
-    ("--phases 2 --taps 4", "--window", "hann", "lanczos"),
-    (lanczos4, "--ratio", "3:2", "2:1"),
-    (lanczos2, "--timeout", "30s", "1s"),
-    ("", "--plan", "tv.plan", "other.plan"),
-    ("--plan tv.plan", "--activate", "sd", "hd"),
-  )
-  again = "{option}{each(" ", "=")}{each(first, different)}"
-  with_tool(() => {
-    write_file("tv.plan", "sd 4 4 hann\nhd 4 6 lanczos 3:2\n")
-    write_file("other.plan", "hd 4 6 lanczos 3:2\n")
-    expect_bad_input("{option} {first} {others} {again}", "{option} was given twice")
-  })
-}
-
-test "a flag may be repeated" {
-  flags = "--symmetric --dry-run"
-  with_tool(() => {
-    expect run_command("{flags} {lanczos4} {flags}") == CommandResult { stdout: lanczos4_csv }
-    expect run_command("{flags} {average} {flags}").stdout == symmetric_average_csv
-  })
-}
-
-test "a name that's spelled like an option doesn't repeat it" {
-  contents = "# Main scaler\r\n--plan 2 2 hann # an odd name\r\nhd 2 4 hamming 1920:1280 # last"
-  stdout = "# --plan\n16384,0\n8192,8192\n# hd\n2529,11326,2529,0\n0,8192,8192,0\n"
-  with_tool(() => {
-    expect run_plan(contents, "--activate --plan --dry-run") == CommandResult { stdout }
   })
 }

@@ -21,6 +21,8 @@ fn activation_answered_by(answer: web.SendResult) -> Configurator.activate {
   }
 }
 
+// ## The upload
+
 test "the upload is a form with the description and a CSV file" {
   var http = web.FakeHttp { replies: [web.reply(201, receipt_json)] }
   with Http = edit http, Configurator = remote() { _ = Configurator.upload(sample()) }
@@ -58,6 +60,8 @@ test "a receipt may have other fields" {
   expect upload_answered_by(web.reply(200, body)) == :stored(Receipt { id: "t1", sha256: "abc" })
 }
 
+// ## The activation
+
 test "the activation names the table in JSON" {
   var http = web.FakeHttp { replies: [web.reply(204)] }
   with Http = edit http, Configurator = remote() { _ = Configurator.activate(`a "b"/c`) }
@@ -78,11 +82,6 @@ test "every status says that the table is active, was refused or is in doubt" {
       else => { expect answer is :unconfirmed(_) }
     }
   }
-}
-
-test "a conflict that says the work was already done isn't a refusal" {
-  conflict = web.reply(409, headers: [("x-already-done", "true")])
-  expect activation_answered_by(conflict) is :unconfirmed(_)
 }
 
 test "an activation with no answer is in doubt, unless it was never sent" {
@@ -106,6 +105,8 @@ test "the status decides an activation whose answer has too long a body" {
   expect activation_answered_by(web.reply(503, body)) is :unconfirmed(_)
 }
 
+// ## What's shown of a refusal
+
 fn reasons_for(answer: web.SendResult) -> List<Text> {
   :failed(upload) = upload_answered_by(answer) else panic("the upload was acknowledged")
   match activation_answered_by(answer) {
@@ -120,11 +121,6 @@ test "both requests show the body of every 4xx and 5xx, and of no other status" 
       expect reason.ends_with("said: too many taps") == (status >= 400)
     }
   }
-}
-
-test "a conflict that says the work was already done shows its body too" {
-  conflict = web.reply(409, "seen before", headers: [("x-already-done", "true")])
-  expect reasons_for(conflict).all(reason => reason.ends_with("said: seen before"))
 }
 
 test "a body is cut after 200 characters, however many bytes they take" {
@@ -146,13 +142,25 @@ test "a body needn't be UTF-8, and an empty one isn't mentioned" {
   expect reasons_for(web.reply(400)).all(reason => not reason.contains("said"))
 }
 
+test "a body that broke off is told apart from an empty one" {
+  broken = web.Response { status: 422, truncated: true, truncation_accepted: true }
+  expect reasons_for(:response(broken)).all(reason => reason.ends_with("Its body broke off"))
+  expect reasons_for(web.reply(422)).all(reason => reason.ends_with("422"))
+}
+
+// ## A conflict that says the work was already done
+
+test "a conflict that says the work was already done isn't a refusal" {
+  conflict = web.reply(409, headers: [("x-already-done", "true")])
+  expect activation_answered_by(conflict) is :unconfirmed(_)
+}
+
 test "a conflict that says the work was done isn't a refusal, however long its body" {
   conflict = web.reply(409, " ".repeat(17 << 20), headers: [("x-already-done", "true")])
   expect activation_answered_by(conflict) is :unconfirmed(_)
 }
 
-test "a body that broke off is told apart from an empty one" {
-  broken = web.Response { status: 422, truncated: true, truncation_accepted: true }
-  expect reasons_for(:response(broken)).all(reason => reason.ends_with("Its body broke off"))
-  expect reasons_for(web.reply(422)).all(reason => reason.ends_with("422"))
+test "a conflict that says the work was already done shows its body too" {
+  conflict = web.reply(409, "seen before", headers: [("x-already-done", "true")])
+  expect reasons_for(conflict).all(reason => reason.ends_with("said: seen before"))
 }

@@ -1,5 +1,5 @@
 // Computes the windowed sinc taps of each phase of a scaler.
-import ./quantize { Phase, Weight, is_palindrome, is_rounded_from, quantize }
+import ./quantize { Phase, Weight, quantize }
 import ./window { Window, sinc }
 
 // A weight has this many fraction bits, which is about all that a float's sine gets right.
@@ -77,63 +77,8 @@ pub fn Design.coefficients(self) -> List<Phase> {
   phases
 }
 
-// Whether opposite phases are each other backwards, and phase 0 without its last tap reads the same
-// from either end.
-pub spec fn is_symmetric(phases: [Phase]) -> Bool {
-  phases.size >= 1
-    and is_palindrome(phases[0].taps, phases[0].taps.size - 1)
-    and every at in 1..phases.size { phases[phases.size - at].taps == phases[at].taps.reversed() }
-}
-
-pub fn Design.symmetric_coefficients(self) -> List<Phase> {
-  claim result.size == @phases and every phase in result { phase.taps.size == @taps }
-  claim is_symmetric(result)
-
-  // No phase's filter is bent, not even that of one that's copied from its opposite.
-  claim every at, phase in result { is_rounded_from(phase.taps, @weights(at)) }
-
-  // The lower of two opposite phases keeps its taps, as does a phase that needs no evening out.
-  claim every at, phase in @coefficients() {
-    span = if at == 0 { @taps - 1 } else { @taps }
-    if 0 < 2 * at < @phases
-        or ((at == 0 or 2 * at == @phases) and is_palindrome(phase.taps, span)) {
-      result[at] == phase
-    }
-  }
-
-  var phases = @coefficients()
-
-  // Phase 0's last tap is on the window's edge, and has no partner.
-  phases[0] = phases[0].evened_out(@weights(0), @taps - 1)
-
-  middle = @phases / 2
-  if @phases % 2 == 0 {
-    phases[middle] = phases[middle].evened_out(@weights(middle), @taps)
-  }
-
-  spec lower = phases[..middle + 1]
-  for at in middle + 1..@phases {
-    invariant phases.size == @phases and phases[..middle + 1] == lower
-    invariant every phase in phases { phase.taps.size == @taps }
-    invariant every done in middle + 1..at {
-      phases[done].taps == lower[@phases - done].taps.reversed()
-    }
-
-    invariant every done in 0..at { is_rounded_from(phases[done].taps, @weights(done)) }
-
-    proof opposite_weights_mirror(self, at, @phases - at)
-    proof quantize.mirrored_rounding(phases[@phases - at].taps, @weights(@phases - at))
-    phases[at] = phases[@phases - at].reversed()
-  }
-
-  prove every at in 1..@phases { phases[@phases - at].taps == phases[at].taps.reversed() } by {
-    cases 2 * at < @phases
-  }
-
-  phases
-}
-
-proof fn opposite_weights_mirror(design: Design, phase: Size, opposite: Size) {
+// Opposite phases have the same weights, backwards. It's here because it looks inside `distance`.
+pub proof fn opposite_weights_mirror(design: Design, phase: Size, opposite: Size) {
   require phase + opposite == design.phases and design.taps <= 1 << 56
   claim if design.weights(phase) returns ours and design.weights(opposite) returns theirs {
     ours == theirs.reversed()

@@ -1,13 +1,13 @@
 import math { pi }
 
-type Few = Count where it <= 24
-type Pixels = Count where it <= 8192
+pub type Few = Count where it <= 24
+pub type Pixels = Count where it <= 8192
 
-fn rows(design: Design) -> List<List<i16>> { design.coefficients().map(phase => phase.taps) }
+pub fn rows(design: Design) -> List<List<i16>> { design.coefficients().map(phase => phase.taps) }
 
 // The textbook form, in floats: each window runs from 0 to 1, and every `phases`th sample of one
 // long filter belongs to the same phase.
-fn exact_taps(design: Design, phase: Int) -> List<F64> {
+pub fn exact_taps(design: Design, phase: Int) -> List<F64> {
   length = design.taps * design.phases
   cutoff = min(1.0, F64(design.ratio.output) / F64(design.ratio.input))
   samples = List.filled_by(design.taps, tap => {
@@ -143,75 +143,6 @@ test "a ratio reads back" (ratio: Ratio) { expect Ratio.read("{ratio}") == ratio
 
 test "a ratio is two sizes of at least 1" {
   expect Ratio.read(each("", "2", "2:", ":1", "0:1", "1:0", "-2:1", "1.5:1", "3:2:1")) is none
-}
-
-// ## Symmetric tables
-
-fn symmetric_rows(design: Design) -> List<List<i16>> {
-  design.symmetric_coefficients().map(phase => phase.taps)
-}
-
-fn expect_symmetric_textbook_taps(design: Design) {
-  (plain, table) = (rows(design), symmetric_rows(design))
-  expect table.size == design.phases
-  for phase in 1..design.phases {
-    expect table[design.phases - phase] == table[phase].reversed()
-  }
-
-  paired = design.taps - 1
-  expect table[0][..paired] == table[0][..paired].reversed()
-
-  if plain[0][..paired] == plain[0][..paired].reversed() { expect table[0] == plain[0] }
-  for phase in 1..design.phases {
-    is_lower = phase < design.phases - phase
-    is_matched = plain[phase] == plain[design.phases - phase].reversed()
-    if is_lower or is_matched { expect table[phase] == plain[phase] }
-  }
-
-  for phase, taps in table {
-    exact = if design.taps == 1 { [16384.0] } else { exact_taps(design, phase) }
-    expect taps.size == design.taps and taps.sum(tap => Int(tap)) == 16384
-    for at, tap in taps { expect (F64(tap) - exact[at]).abs() < 1.0 }
-  }
-}
-
-test "a symmetric table keeps the taps that it can, and is within one unit of the textbook's" (
-  phases: Few,
-  taps: Few,
-  window: Window,
-  input: Pixels,
-  output: Pixels,
-) {
-  expect_symmetric_textbook_taps(Design { phases, taps, window, ratio: Ratio { input, output } })
-}
-
-test "every small table can be made symmetric, even if all of its taps tie" {
-  window = each(Window.all)
-  ratio = Ratio { input: each(2, 3, 4, 1 << 56), output: 2 }
-  for phases in 1..=6 {
-    for taps in 1..=16 {
-      expect_symmetric_textbook_taps(Design { phases, taps, window, ratio })
-    }
-  }
-}
-
-test "a lopsided phase 0 is evened out, and its last tap stays 0" {
-  design = Design { phases: 1, taps: 4, window: :hann, ratio: Ratio { input: 2 } }
-  expect rows(design) == [[3187, 10011, 3186, 0]]
-  expect symmetric_rows(design) == [[3187, 10010, 3187, 0]]
-}
-
-test "a lopsided middle phase is evened out" {
-  design = Design { phases: 2, taps: 3, window: :rectangular, ratio: Ratio { input: 1 << 56 } }
-  expect rows(design)[1] == [5462, 5461, 5461]
-  expect symmetric_rows(design)[1] == [5461, 5462, 5461]
-}
-
-test "the weights' rounding settles a center tap that's all but exactly odd" {
-  // The center is within 1e-10 of 1 at either ratio, and has to be even.
-  (input, center) = each((1_000_000_000, 2), (1_000_000_000_000, 0))
-  design = Design { phases: 1, taps: 32768, window: :hann, ratio: Ratio { input } }
-  expect rows(design)[0][16383] == 1 and symmetric_rows(design)[0][16383] == center
 }
 
 // ## Every tap fits in 16 bits

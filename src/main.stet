@@ -7,12 +7,12 @@
 import cli
 import io
 import ./configurator { HttpConfigurator }
-import ./design { is_symmetric }
 import ./job { Job, are_made_from }
 import ./options { Options }
 import ./publish { Configurator, publish }
 import ./reports { print_table, report_acknowledged, report_active }
 import ./run { publish_job }
+import ./symmetry { is_symmetric }
 
 fn main() -> u8 {
   // A run publishes once at most, and then exits with the code that `publish_job` gave.

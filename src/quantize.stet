@@ -12,6 +12,14 @@ pub type Weight = Int
 pub type Phase { pub readonly taps: List<i16> }
   claim @taps.sum() == 16384
 
+// For code that moves units between the taps that `quantize` gave.
+pub fn Phase.new(take taps: List<i16>) -> Phase {
+  proved require taps.sum() == 16384
+  claim result.taps == taps
+
+  Phase { taps }
+}
+
 // A scaled value, which is `floor` plus `remainder` divided by the sum of the weights.
 data Scaled { floor: i16, remainder: i128 }
 
@@ -29,11 +37,11 @@ pub spec fn error_of(taps: [i16], weights: [Weight], at: Int) -> Int {
 // Returns none if the weights can't be scaled to unity in 16 bits.
 pub fn quantize(weights: [Weight]) -> Phase? {
   claim (result is not none) == is_representable(weights)
+
+  // Each tap is less than one unit from its scaled value.
   claim if result is some(phase) {
-    phase.taps.size == weights.size and every i in 0..weights.size {
-      // The tap is less than one unit from its scaled value. Both are multiplied by the sum here.
-      (phase.taps[i] * weights.sum() - weights[i] * 16384).abs() < weights.sum()
-    }
+    phase.taps.size == weights.size
+      and every i in 0..weights.size { error_of(phase.taps, weights, i).abs() < weights.sum() }
   }
 
   // No unit could be moved to another tap to make the error smaller, or to an earlier tap without
@@ -150,93 +158,4 @@ fn redistribute(values: [Scaled], total: i128) -> List<i16> {
   }
 
   taps
-}
-
-pub fn Phase.reversed(self) -> Phase {
-  claim result.taps == @taps.reversed()
-
-  Phase { taps: @taps.reversed() }
-}
-
-// Whether the first `span` items read the same from either end.
-pub spec fn is_palindrome<T: Exact + Equal>(items: [T], span: Int) -> Bool {
-  0 <= span <= items.size and every i in 0..span { items[i] == items[span - 1 - i] }
-}
-
-// Whether each tap is its scaled value rounded down, or one more.
-pub spec fn is_rounded_from(taps: [i16], weights: [Weight]) -> Bool {
-  taps.size == weights.size
-    and every i in 0..weights.size { -weights.sum() < error_of(taps, weights, i) <= weights.sum() }
-}
-
-// Makes the first `span` taps read the same from either end, as their weights do.
-pub fn Phase.evened_out(self, weights: [Weight], span: Size) -> Phase {
-  proved require quantize(weights) == self and is_palindrome(weights, span)
-
-  // Pairs only add up to even numbers, so the taps that are left out have to as well.
-  require span <= @taps.size and @taps[span..].sum() % 2 == 0
-  claim is_palindrome(result.taps, span) and is_rounded_from(result.taps, weights)
-  claim if is_palindrome(@taps, span) { result == self }
-
-  // Only a center tap can be a whole unit from its scaled value.
-  claim every i in 0..weights.size {
-    error_of(result.taps, weights, i) < weights.sum() or 2 * i + 1 == span
-  }
-
-  var taps = @taps
-
-  // How many units the taps are short of unity, which is -1, 0 or 1.
-  var spare = 0
-
-  // The center tap has to be even too, so an odd one is rounded the other way.
-  center = span / 2
-  prove every left in 0..center { 0 <= @taps[left] - @taps[span - 1 - left] <= 1 }
-  if span % 2 == 1 and taps[center] % 2 != 0 {
-    total = weights.sum(weight => i128(weight))
-    was_rounded_up = taps[center] * total > i128(weights[center]) * unity
-    spare = if was_rounded_up { 1 } else { -1 }
-    taps[center] = i16.of(taps[center] - spare) else panic("a tap of 32767 can't be rounded up")
-  }
-
-  spec centered = taps
-  proof if is_palindrome(@taps, span) { palindrome_sum(@taps, span) }
-
-  // In a pair that doesn't match, the left tap was rounded up, and the right one down.
-  for left in 0..center {
-    invariant taps.size == @taps.size and taps.sum() + spare == 16384
-    invariant -1 <= spare <= 1
-    invariant every i in 0..left { taps[i] == taps[span - 1 - i] }
-    invariant every i in 0..left { taps[i] == @taps[i] or taps[i] == @taps[span - 1 - i] }
-    invariant every i in left..span - left { taps[i] == centered[i] }
-    invariant taps[span..] == @taps[span..]
-
-    right = span - 1 - left
-    if taps[left] == taps[right] { continue }
-    if spare > 0 {
-      taps[right] = taps[left]
-      spare -= 1
-    } else {
-      taps[left] = taps[right]
-      spare += 1
-    }
-  }
-
-  proof palindrome_sum(taps, span)
-  Phase { taps }
-}
-
-// A palindrome's sum is odd only if it has an odd center.
-proof fn palindrome_sum(taps: [i16], span: Int) {
-  require is_palindrome(taps, span)
-  claim taps.sum()
-    == 2 * taps[..span / 2].sum()
-      + (if span % 2 == 1 { taps[span / 2] } else { 0 })
-      + taps[span..].sum()
-
-  prove taps[span - span / 2..span] == taps[..span / 2].reversed()
-}
-
-pub proof fn mirrored_rounding(taps: [i16], weights: [Weight]) {
-  require is_rounded_from(taps, weights)
-  claim is_rounded_from(taps.reversed(), weights.reversed())
 }

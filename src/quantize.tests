@@ -1,4 +1,4 @@
-fn taps_of(weights: [Weight]) -> List<i16>? { quantize(weights)?.taps }
+pub fn taps_of(weights: [Weight]) -> List<i16>? { quantize(weights)?.taps }
 
 test "weights that scale to whole numbers aren't moved" {
   expect taps_of([7]) == [16384]
@@ -56,57 +56,4 @@ test "no unit could be moved to another tap to make the error smaller" (lobes: L
   expect taps.sum(tap => Int(tap)) == 16384
   expect errors.all(error => error.abs() < total)
   expect errors.all(high => errors.all(low => high - low <= total))
-}
-
-// ## Evening a phase out
-
-fn evened_taps_of(weights: [Weight], span: Size) -> List<i16> {
-  phase = quantize(weights) else panic("the weights were refused")
-  phase.evened_out(weights, span).taps
-}
-
-test "taps that already match aren't moved" {
-  expect evened_taps_of([-1, 9, 9, -1], 4) == [-1024, 9216, 9216, -1024]
-  expect evened_taps_of([1, 4, 1, 0], 3) == [2731, 10922, 2731, 0]
-  expect evened_taps_of([7, 0], 1) == [16384, 0]
-  expect evened_taps_of([7], 0) == [16384]
-}
-
-test "pairs that don't match take turns to go down and up, from the outside in" {
-  expect taps_of([1, 1, 1, 1, 1, 1]) == [2731, 2731, 2731, 2731, 2730, 2730]
-  expect evened_taps_of([1, 1, 1, 1, 1, 1], 6) == [2730, 2731, 2731, 2731, 2731, 2730]
-}
-
-test "an odd center tap is rounded the other way, and a pair makes up for it" {
-  // Each scaled value is 5461.33.
-  expect taps_of([1, 1, 1]) == [5462, 5461, 5461]
-  expect evened_taps_of([1, 1, 1], 3) == [5461, 5462, 5461]
-
-  // Each is 3276.8.
-  expect taps_of([1, 1, 1, 1, 1, 0]) == [3277, 3277, 3277, 3277, 3276, 0]
-  expect evened_taps_of([1, 1, 1, 1, 1, 0], 5) == [3277, 3277, 3276, 3277, 3277, 0]
-
-  // These are 9830.4 and -3276.8.
-  expect taps_of([3, -1, 3]) == [9831, -3277, 9830]
-  expect evened_taps_of([3, -1, 3], 3) == [9830, -3276, 9830]
-}
-
-test "a center tap whose scaled value is exactly odd goes up, never below its floor" {
-  expect evened_taps_of([16383, 2, 16383], 3) == [8191, 2, 8191]
-  expect evened_taps_of([16385, -2, 16385], 3) == [8192, 0, 8192]
-}
-
-test "an evened phase is symmetric, and each tap is still its floor or one more" (
-  lobes: List<i8>,
-  peak: u8,
-  has_center: Bool,
-) {
-  half = lobes.map(lobe => Int(lobe))
-  height = 6 * half.sum(weight => weight.abs()) + peak + 1
-  weights = half + List.filled(if has_center { 1 } else { 2 }, height) + half.reversed()
-  taps = evened_taps_of(weights, weights.size)
-  expect taps == taps.reversed() and taps.sum(tap => Int(tap)) == 16384
-  for at, tap in taps {
-    expect tap - (weights[at] * 16384).floor_div(weights.sum()) is 0 | 1
-  }
 }

@@ -3,8 +3,9 @@
 import codec
 import json { Json }
 import sha256
-import ./design { Design, Ratio, is_symmetric }
+import ./design { Design, Ratio }
 import ./quantize { Phase, fraction_bits }
+import ./symmetry { is_symmetric, symmetric_coefficients }
 
 pub type TapTable {
   pub readonly phases: ProofOnly<List<Phase>>,
@@ -51,16 +52,16 @@ pub Description is Json
 
 pub fn TapTable.new(design: Design, name: Str? = none, symmetric: Bool = false) -> TapTable {
   claim result.phases
-    == if symmetric { design.symmetric_coefficients() } else { design.coefficients() }
+    == if symmetric { symmetric_coefficients(design) } else { design.coefficients() }
   claim result.description.window == design.window.name and result.description.ratio == design.ratio
   claim result.description.name == name
   claim result.description.symmetric == if symmetric { some(true) } else { none }
 
   // The file's bytes depend only on the design and on `symmetric`.
-  claim if symmetric { result.csv == to_csv(design.symmetric_coefficients()) }
+  claim if symmetric { result.csv == to_csv(symmetric_coefficients(design)) }
   claim if not symmetric { result.csv == to_csv(design.coefficients()) }
 
-  phases = if symmetric { design.symmetric_coefficients() } else { design.coefficients() }
+  phases = if symmetric { symmetric_coefficients(design) } else { design.coefficients() }
   csv = to_csv(phases)
   description = Description {
     name,

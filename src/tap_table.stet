@@ -51,17 +51,16 @@ pub data Description {
 pub Description is Json
 
 pub fn TapTable.new(design: Design, name: Str? = none, symmetric: Bool = false) -> TapTable {
-  claim result.phases
-    == if symmetric { symmetric_coefficients(design) } else { design.coefficients() }
+  // The taps and the file's bytes depend only on the design and on `symmetric`.
+  claim result.phases == phases_for(design, symmetric)
+  claim result.csv == to_csv(phases_for(design, symmetric))
+
+  // The description says what was asked for.
   claim result.description.window == design.window.name and result.description.ratio == design.ratio
   claim result.description.name == name
   claim result.description.symmetric == if symmetric { some(true) } else { none }
 
-  // The file's bytes depend only on the design and on `symmetric`.
-  claim if symmetric { result.csv == to_csv(symmetric_coefficients(design)) }
-  claim if not symmetric { result.csv == to_csv(design.coefficients()) }
-
-  phases = if symmetric { symmetric_coefficients(design) } else { design.coefficients() }
+  phases = phases_for(design, symmetric)
   csv = to_csv(phases)
   description = Description {
     name,
@@ -78,6 +77,12 @@ pub fn TapTable.new(design: Design, name: Str? = none, symmetric: Bool = false) 
   }
 
   TapTable { phases: proof_only(phases), csv, description }
+}
+
+fn phases_for(design: Design, symmetric: Bool) -> List<Phase> {
+  claim result == if symmetric { symmetric_coefficients(design) } else { design.coefficients() }
+
+  if symmetric { symmetric_coefficients(design) } else { design.coefficients() }
 }
 
 fn to_csv(phases: [Phase]) -> Text {

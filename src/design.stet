@@ -25,11 +25,12 @@ pub Ratio is FromText {
 
   fn read(text: Str) -> Ratio? {
     (input, output) = text.cut(':')
-    Ratio { input: try parse_count(input), output: try parse_count(try output) }
+    Ratio { input: try parse_unsigned_size(input), output: try parse_unsigned_size(try output) }
   }
 }
 
-fn parse_count(text: Str) -> Count? { Count.of(try text.parse_digits(10)) }
+// A size is only digits, so unlike a count of phases or taps, it can't have a sign.
+fn parse_unsigned_size(text: Str) -> Count? { Count.of(try text.parse_digits(10)) }
 
 pub data Design { phases: Count, taps: Count, window: Window, ratio: Ratio = Ratio {} }
 

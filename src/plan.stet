@@ -1,4 +1,5 @@
 // Reads a plan, which has a line `NAME PHASES TAPS WINDOW IN:OUT` for each table.
+import system { unquoted_line }
 import ./design { Count, Design, Ratio }
 import ./window { Window }
 
@@ -108,8 +109,8 @@ fn parse_entry(fields: [Str]) -> Entry {
   name = fields[0]
   if not name.bytes.all(byte => name_chars.has(byte)) { fail Mistake.name(name) }
 
-  phases = parse_count(fields[1]) else fail Mistake.phases(fields[1])
-  taps = parse_count(fields[2]) else fail Mistake.taps(fields[2])
+  phases = parse_signed_count(fields[1]) else fail Mistake.phases(fields[1])
+  taps = parse_signed_count(fields[2]) else fail Mistake.taps(fields[2])
   window = Window.from_name(fields[3]) else fail Mistake.window(fields[3])
   var ratio = Ratio {}
   if fields.get(4) is some(field) { ratio = Ratio.read(field) else fail Mistake.ratio(field) }
@@ -117,7 +118,7 @@ fn parse_entry(fields: [Str]) -> Entry {
 }
 
 // Like an option, and unlike a ratio's sizes, this may have a sign.
-fn parse_count(field: Str) -> Count? { Count.of(try field.to_int()) }
+fn parse_signed_count(field: Str) -> Count? { Count.of(try field.to_int()) }
 
 pub Problem is Shown {
   fn text(self) -> LogLine {
@@ -136,10 +137,16 @@ pub Mistake is Shown {
       :name(name) => "the name {name} may have only ASCII letters, digits, -, _ and ."
       :phases(field) => "PHASES must be an integer of at least 1, not {field}"
       :taps(field) => "TAPS must be an integer of at least 1, not {field}"
-      :window(field) =>
-        "WINDOW must be lanczos, hann, hamming, blackman or rectangular, not {field}"
-      :ratio(field) => "IN:OUT must be two sizes of at least 1, as in 1920:1280, not {field}"
+      :window(field) => "WINDOW must be {unquoted_line(window_choices())}, not {field}"
+      :ratio(field) => "IN:OUT {unquoted_line(Ratio.misfit)}, not {field}"
       :repeated_name(name) => "the name {name} is already taken"
     }
   }
+}
+
+// Lists every window, as "a, b or c".
+fn window_choices() -> Text {
+  names = Window.all.map(window => window.name)
+  last = names.size - 1
+  "{names[..last].join(", ")} or {names[last]}"
 }

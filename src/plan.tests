@@ -55,6 +55,13 @@ test "a byte order mark is skipped" { expect parse("\u{feff}a 2 4 hann") == pars
 
 test "the message for a wrong window lists them all" {
   expect "{Mistake.window("x")}".contains(each(Window.all).name)
+  expect "{Mistake.window("x")}"
+    == "WINDOW must be lanczos, hann, hamming, blackman or rectangular, not x"
+}
+
+test "the message for a wrong ratio says what one must be" {
+  expect "{Mistake.ratio("2:0")}"
+    == "IN:OUT must be two sizes of at least 1, as in 1920:1280, not 2:0"
 }
 
 type FewNames = a | b | upper_a | dotted

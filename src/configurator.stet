@@ -48,22 +48,11 @@ pub HttpConfigurator is Configurator {
     }
 
     form = upload_form(table)
-    call = write_request("POST", :bytes(form.content_type, form.body))
+    call = build_request("POST", :bytes(form.content_type, form.body))
     outcome = @api.send("/tables", call)
+    if outcome.status() is not some(200 | 201) { return :failed(setback_in(outcome, call).reason) }
 
-    // The client's words for this name its default limit, and not the one that ran out.
-    if outcome is :truncated(200 | 201, :timed_out) {
-      return :failed("the response was incomplete, because the rest didn't arrive in time")
-    }
-
-    why = explanation(outcome)
-    response = outcome.require_success(call) catch e { return :failed(e.operator_message() + why) }
-    if response.status is not 200 | 201 { return :failed(unexpected_status(response) + why) }
-    if response.upload_incomplete {
-      return :failed("the configurator didn't take the whole file")
-    }
-
-    :stored(response.parse_json<Receipt>() catch e { return :failed(e.operator_message()) })
+    :stored(receipt_in(outcome, call) catch e { return :failed(e.operator_message()) })
   }
 
   fn activate(self, id: Str) -> Configurator.activate {
@@ -96,21 +85,12 @@ pub HttpConfigurator is Configurator {
       }
     }
 
-    call = write_request("PUT", :json(json.encode(Activation { id })))
+    call = build_request("PUT", :json(json.encode(Activation { id })))
     outcome = @api.send("/active-table", call)
-    status = outcome.status()
-    if status is some(200 | 201 | 204) { return :active }
+    if outcome.status() is some(200 | 201 | 204) { return :active }
 
-    why = explanation(outcome)
-    response = outcome.require_success(call) catch e {
-      // The client also takes a 503 or a 507 with Retry-After to have had no effect. But a gateway
-      // can answer that way after it has passed the request on.
-      is_refused = e.had_no_effect() and status is not some(500..=599)
-      reason = e.operator_message() + why
-      return if is_refused { :refused(reason) } else { :unconfirmed(reason) }
-    }
-
-    :unconfirmed(unexpected_status(response) + why)
+    setback = setback_in(outcome, call)
+    if setback.had_no_effect { :refused(setback.reason) } else { :unconfirmed(setback.reason) }
   }
 }
 
@@ -137,7 +117,7 @@ spec fn are_parts_of(parts: [multipart.Part], table: TapTable) -> Bool {
 // Without `truncate_body`, the client drops all of a body that's too long, and its start may be a
 // refusal's explanation. `allow_close_delimited` lets an answer end with its connection over HTTPS,
 // as it may over plain HTTP. That can't pass off part of a receipt, which wouldn't be whole JSON.
-fn write_request(method: Str, take body: web.Body) -> web.Request {
+fn build_request(method: Str, take body: web.Body) -> web.Request {
   web.Request { method, body, effect: :once, truncate_body: true, allow_close_delimited: true }
 }
 
@@ -151,9 +131,40 @@ fn upload_form(table: TapTable) -> multipart.EncodedForm {
   }
 }
 
-// Not every 2xx means that the work is done. A 202 only says that it may be done later.
-fn unexpected_status(response: web.Response) -> Text {
-  "the configurator answered {response.status}, which doesn't say that it's done"
+// Reads the answer to an upload that got a 200 or a 201.
+fn receipt_in(take outcome: web.SendResult, call: web.Request) -> Receipt {
+  response = outcome.require_success(call)
+  if response.upload_incomplete {
+    fail error.other("the configurator didn't take the whole file")
+  }
+
+  // `parse_json` would refuse this too, but it names the client's default limit, and not the
+  // user's.
+  if response.end is :broke_off(:timed_out) {
+    fail error.other("the response was incomplete, because the rest didn't arrive in time")
+  }
+
+  response.parse_json<Receipt>()
+}
+
+// What came of a request that got no answer, or a status that doesn't say that it's done.
+data Setback { reason: Text, had_no_effect: Bool }
+
+fn setback_in(take outcome: web.SendResult, call: web.Request) -> Setback {
+  status = outcome.status()
+  said = explanation(outcome)
+  response = outcome.require_success(call) catch e {
+    // The client also takes a 503 or a 507 with Retry-After to have had no effect. But a gateway
+    // can answer that way after it has passed the request on.
+    had_no_effect = e.had_no_effect() and status is not some(500..=599)
+    return Setback { reason: e.operator_message() + said, had_no_effect }
+  }
+
+  // Not every 2xx means that the work is done. A 202 only says that it may be done later.
+  Setback {
+    reason: "the configurator answered {response.status}, which doesn't say that it's done{said}",
+    had_no_effect: false,
+  }
 }
 
 // Returns the start of a 4xx's or a 5xx's body, worded to follow a reason, or else nothing. Control

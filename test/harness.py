@@ -35,6 +35,9 @@ class Run:
     def outcome(self):
         return self.exit_code, self.stdout, self.stderr
 
+    def methods(self):
+        return [request.method for request in self.requests]
+
     def paths(self):
         return [request.path for request in self.requests]
 
@@ -88,12 +91,11 @@ def run_program(arguments, configurator=Configurator, stdout=subprocess.PIPE, tl
     """
     with socketserver.TCPServer(("127.0.0.1", 0), configurator) as server:
         server.requests = []
-        address = f"127.0.0.1:{server.server_address[1]}/v1"
+        scheme = "https" if tls else "http"
+        env = {"CONFIGURATOR_URL": f"{scheme}://127.0.0.1:{server.server_address[1]}/v1"}
         if tls:
             server.socket = tls.wrap_socket(server.socket, server_side=True)
-            env = {"CONFIGURATOR_URL": f"https://{address}", "SSL_CERT_FILE": os.path.abspath(roots)}
-        else:
-            env = {"CONFIGURATOR_URL": f"http://{address}"}
+            env["SSL_CERT_FILE"] = os.path.abspath(roots)
 
         threading.Thread(target=server.serve_forever, kwargs={"poll_interval": 0.005}).start()
         try:

@@ -5,6 +5,7 @@
 // Generates a polyphase scaler's coefficients, uploads them to the display configurator at
 // CONFIGURATOR_URL, and makes them active.
 import cli
+import client
 import io
 import ./configurator { HttpConfigurator }
 import ./job { Job, are_made_from }
@@ -36,7 +37,9 @@ fn main() -> u8 {
   }
 
   remote = configurator.from_env(options.timeout) catch e { return io.report(2, "polytap: {e}") }
-  publish_job(job, remote)
+
+  // The client's own log lines repeat ours, and name limits that this program doesn't have.
+  with Http = client.new_pool(quiet: true) { publish_job(job, remote) }
 }
 
 // ## What any part of the program may send

@@ -1,5 +1,4 @@
 // Publishes a job to the real configurator, and reports what came of it.
-import client
 import ./configurator { HttpConfigurator }
 import ./job { Job }
 import ./publish { Configurator, Failure, is_same_table, publish }
@@ -28,8 +27,7 @@ pub fn publish_job(job: Job, take remote: HttpConfigurator) -> u8 {
       and receipt.id == id
   }
 
-  // The client's own log lines repeat ours, and name limits that this program doesn't have.
-  with Http = client.new_pool(quiet: true), Configurator = remote {
+  with Configurator = remote {
     tables = job.tables()
     active = publish(
       tables,

@@ -28,6 +28,8 @@ pub fn report_active(table: TapTable, id: TableId) {
 
 // Returns the run's exit code.
 pub fn report_failure(failure: Failure) -> u8 {
+  claim result == exit_code_for(failure)
+
   match failure {
     :not_acknowledged(name, reason) => {
       upload =
@@ -43,5 +45,13 @@ pub fn report_failure(failure: Failure) -> u8 {
       4,
       "polytap: table {id} may or may not be active, so check the configurator: {unquoted_line(reason)}",
     )
+  }
+}
+
+pub spec fn exit_code_for(failure: Failure) -> Int {
+  match failure {
+    :not_acknowledged(_, _) => 1
+    :activation_refused(_, _) => 3
+    :activation_unconfirmed(_, _) => 4
   }
 }

@@ -1,8 +1,8 @@
 // Publishes a job to the real configurator, and reports what came of it.
 import ./configurator { HttpConfigurator }
 import ./job { Job }
-import ./publish { Configurator, Failure, is_same_table, publish }
-import ./reports { report_acknowledged, report_active, report_failure }
+import ./publish { Configurator, is_same_table, publish }
+import ./reports { exit_code_for, report_acknowledged, report_active, report_failure }
 
 // Returns the run's exit code.
 pub fn publish_job(job: Job, take remote: HttpConfigurator) -> u8 {
@@ -41,12 +41,4 @@ pub fn publish_job(job: Job, take remote: HttpConfigurator) -> u8 {
   }
 
   0
-}
-
-spec fn exit_code_for(failure: Failure) -> Int {
-  match failure {
-    :not_acknowledged(_, _) => 1
-    :activation_refused(_, _) => 3
-    :activation_unconfirmed(_, _) => 4
-  }
 }
